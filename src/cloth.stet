@@ -1,0 +1,88 @@
+// A cloth on its rope: its strips, how they're folded, and how deep the bundle hangs.
+import arrays
+import ./folding { Folding, strip_count }
+import ./strip { Shade, Strip }
+
+// The shade of each strip, from the top of the flat cloth.
+pub type Bands = [Shade; strip_count]
+
+// How many of the bundle's levels are in the dye.
+pub type Depth = Int where 0 <= it <= strip_count
+
+// What the dyer's hands can do. A fold names how many levels are brought up from the bottom.
+pub type Move = hang(Depth) | fold(Depth) | reverse | unfold
+
+// The strips stay in their original order, however they're folded.
+pub type Cloth {
+  pub readonly strips: [Strip; strip_count],
+  pub readonly folding: Folding,
+  pub readonly depth: Depth,
+}
+  claim @depth <= @folding.height
+
+pub fn Cloth.new() -> Cloth {
+  Cloth { strips: [Strip.new(); strip_count], folding: Folding.flat(), depth: 0 }
+}
+
+pub fn Cloth.is_in_dye(self, strip: Int) -> Bool {
+  require 0 <= strip < strip_count
+
+  @folding.levels[strip] < @depth
+}
+
+pub fn Cloth.strips_in_dye(self) -> Int { @folding.levels.count(level => level < @depth) }
+
+pub fn Cloth.bands(self) -> Bands {
+  claim every i in 0..strip_count { result[i] == @strips[i].shade }
+
+  arrays.map(@strips, strip => strip.shade)
+}
+
+pub fn Cloth.is_green(self) -> Bool { @strips.any(strip => strip.green > 0) }
+
+// Returns the cloth after a move, or none if the bundle is too short for it. The cloth is lifted
+// clear of the dye to fold, reverse or unfold it.
+pub fn Cloth.after_move(self, move: Move) -> Cloth? {
+  // Handling a cloth doesn't dye it, bleach it or shuffle its strips.
+  claim if result is some(moved) { moved.strips == @strips }
+
+  claim if move is :unfold {
+    result is some(flat)
+      and every i in 0..strip_count { flat.folding.levels[i] == strip_count - 1 - i }
+  }
+
+  // Nothing else parts strips that are folded together.
+  claim if move is not :unfold and result is some(moved) {
+    every i in 0..strip_count {
+      every j in 0..strip_count {
+        if @folding.levels[i] == @folding.levels[j] {
+          moved.folding.levels[i] == moved.folding.levels[j]
+        }
+      }
+    }
+  }
+
+  match move {
+    :hang(depth) => if depth <= @folding.height { Cloth { ..self, depth } } else { none }
+    :fold(flap) => if @folding.can_fold(flap) { @refolded(@folding.folded(flap)) } else { none }
+    :reverse => @refolded(@folding.reversed())
+    :unfold => @refolded(Folding.flat())
+  }
+}
+
+fn Cloth.refolded(self, folding: Folding) -> Cloth { Cloth { strips: @strips, folding, depth: 0 } }
+
+pub fn Cloth.after_tick(self) -> Cloth {
+  claim result.folding == @folding and result.depth == @depth
+
+  // What happens to a strip depends on that strip and its level alone.
+  claim every i in 0..strip_count {
+    result.strips[i] == @strips[i].after_tick(@folding.levels[i] < @depth)
+  }
+
+  claim every i in 0..strip_count { result.strips[i].shade >= @strips[i].shade }
+
+  var strips = @strips
+  for i, strip in @strips { strips[i] = strip.after_tick(@is_in_dye(i)) }
+  Cloth { ..self, strips }
+}

@@ -1,0 +1,62 @@
+fn Cloth.make(edit self, move: Move) { self = @after_move(move) else panic("the move was refused") }
+
+fn Cloth.wait(edit self, ticks: Int) {
+  for _ in 0..ticks { self = @after_tick() }
+}
+
+fn Cloth.soak(edit self, depth: Depth) {
+  @make(:hang(depth))
+  @wait(30)
+  @make(:hang(0))
+}
+
+fn Cloth.dip(edit self, depth: Depth) {
+  @soak(depth)
+  @wait(50)
+}
+
+test "dips of different depths make steps of blue" {
+  var cloth = Cloth.new()
+  cloth.dip(5)
+  cloth.dip(2)
+  expect cloth.bands() == [0, 0, 0, 1, 1, 1, 2, 2]
+}
+
+test "a reversed cloth is dyed from its top" {
+  var cloth = Cloth.new()
+  cloth.make(:reverse)
+  cloth.dip(3)
+  expect cloth.bands() == [1, 1, 1, 0, 0, 0, 0, 0]
+}
+
+test "strips that are folded together are dyed together, and unfold to their own places" {
+  var cloth = Cloth.new()
+  cloth.make(:fold(3))
+  cloth.dip(1)
+  cloth.make(:unfold)
+  expect cloth.bands() == [0, 0, 0, 0, 1, 1, 0, 0] and cloth.folding == Folding.flat()
+}
+
+test "both ends can share an airing, after a quick lift" {
+  var cloth = Cloth.new()
+  cloth.soak(2)
+  cloth.make(:reverse)
+  cloth.soak(1)
+  expect cloth.is_green()
+  cloth.wait(50)
+  expect cloth.bands() == [1, 0, 0, 0, 0, 0, 1, 1] and not cloth.is_green()
+}
+
+test "a cloth is lifted clear to be handled" {
+  var cloth = Cloth.new()
+  cloth.make(:hang(8))
+  expect cloth.strips_in_dye() == 8
+  cloth.make(each(Move.fold(4), Move.reverse, Move.unfold))
+  expect cloth.strips_in_dye() == 0
+}
+
+test "a bundle can't hang deeper than it's long, or be folded at its edge" {
+  var cloth = Cloth.new()
+  cloth.make(:fold(4))
+  expect cloth.after_move(each(Move.hang(5), Move.fold(0), Move.fold(4))) is none
+}
