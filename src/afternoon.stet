@@ -1,0 +1,134 @@
+// One afternoon at the pit: two ropes, the pile of orders and the time until sunset.
+import ./cloth { Bands, Cloth, Move }
+import ./folding { strip_count }
+import ./orders { Order }
+
+// Five minutes.
+pub const sunset_tick = 3000
+
+// How many strips the dye holds at once, from both ropes together.
+pub const pit_room = 8
+
+pub type Side = left | right
+
+pub fn Side.other(self) -> Side {
+  if self is :left { :right } else { :left }
+}
+
+pub data Job { order: Order, cloth: Cloth }
+pub data Sale { order: Order, dyed: Bands }
+
+pub fn Sale.payment(self) -> Int { @order.payment(@dyed) }
+
+pub type Refusal = after_sunset | empty_rope | too_short | pit_full | still_green
+
+pub type Afternoon {
+  pub readonly pile: List<Order>,
+  pub readonly left: Job? = none,
+  pub readonly right: Job? = none,
+  pub readonly sales: List<Sale> = [],
+  pub readonly ticks: Int where 0 <= it <= sunset_tick = 0,
+}
+  claim room_taken(@left) + room_taken(@right) <= pit_room
+
+fn room_taken(rope: Job?) -> Int {
+  if rope is some(job) { job.cloth.strips_in_dye() } else { 0 }
+}
+
+pub fn Afternoon.new(take pile: List<Order>) -> Afternoon {
+  left = take_up(edit pile)
+  right = take_up(edit pile)
+  Afternoon { pile, left, right }
+}
+
+fn take_up(edit pile: List<Order>) -> Job? {
+  order = try pile.first()
+  pile.remove(0)
+  Job { order, cloth: Cloth.new() }
+}
+
+pub fn Afternoon.job(self, side: Side) -> Job? {
+  if side is :left { @left } else { @right }
+}
+
+fn Afternoon.set_job(edit self, side: Side, job: Job?) {
+  proved require room_taken(job) + room_taken(@job(side.other())) <= pit_room
+
+  if side is :left { @left = job } else { @right = job }
+}
+
+pub fn Afternoon.strips_in_dye(self) -> Int { room_taken(@left) + room_taken(@right) }
+
+pub fn Afternoon.is_sunset(self) -> Bool { @ticks == sunset_tick }
+
+pub fn Afternoon.earned(self) -> Int { @sales.sum(sale => sale.payment()) }
+
+// Whether a rope still has the same order, with no strip lighter than it was.
+spec fn is_no_lighter(now: Job?, before: Job?) -> Bool {
+  earlier = before else return now is none
+  later = now else return false
+  later.order == earlier.order
+    and every i in 0..strip_count { later.cloth.strips[i].shade >= earlier.cloth.strips[i].shade }
+}
+
+pub fn Afternoon.tick(edit self) {
+  claim if old @is_sunset() { identical(self, old self) } else { @ticks == old @ticks + 1 }
+  claim is_no_lighter(@left, old @left) and is_no_lighter(@right, old @right)
+  claim @sales == old @sales and @pile == old @pile
+
+  if @is_sunset() { return }
+  @ticks += 1
+  @left = @left.map(job => Job { ..job, cloth: job.cloth.after_tick() })
+  @right = @right.map(job => Job { ..job, cloth: job.cloth.after_tick() })
+}
+
+pub fn Afternoon.make_move(edit self, side: Side, move: Move) {
+  claim if fails { identical(self, old self) }
+  claim if old @is_sunset() { fails }
+  claim @job(side.other()) == old @job(side.other())
+  claim @sales == old @sales and @pile == old @pile and @ticks == old @ticks
+  claim if old @job(side) is some(before) {
+    @job(side) is some(now)
+      and now.order == before.order
+      and now.cloth.strips == before.cloth.strips
+  }
+
+  if @is_sunset() { fail Refusal.after_sunset }
+  job = @job(side) else fail Refusal.empty_rope
+  moved = job.cloth.after_move(move) else fail Refusal.too_short
+  if moved.strips_in_dye() + room_taken(@job(side.other())) > pit_room { fail Refusal.pit_full }
+  @set_job(side, Job { ..job, cloth: moved })
+}
+
+// Returns what handing over this rope's cloth would come to. A green cloth has to air first, except
+// at sunset, when it goes as it is.
+pub fn Afternoon.offer(self, side: Side) -> Sale {
+  job = @job(side) else fail Refusal.empty_rope
+  if job.cloth.is_green() and not @is_sunset() { fail Refusal.still_green }
+  Sale { order: job.order, dyed: job.cloth.bands() }
+}
+
+// Sells this rope's cloth, and hangs a white one for the next order if there's still daylight.
+pub fn Afternoon.hand_over(edit self, side: Side) -> Sale {
+  claim if fails { identical(self, old self) }
+  claim @job(side.other()) == old @job(side.other()) and @ticks == old @ticks
+
+  // The customer gets their own cloth, strip for strip in its original order, and pays once.
+  claim if succeeds {
+    old @job(side) is some(job)
+      and result.order == job.order
+      and @sales == old @sales + [result]
+      and every i in 0..strip_count { result.dyed[i] == job.cloth.strips[i].shade }
+  }
+
+  // The order leaves the rope, and none is lost from the pile or taken from it twice.
+  claim if succeeds {
+    if @job(side) is some(next) { [next.order] + @pile == old @pile } else { @pile == old @pile }
+  }
+
+  sale = @offer(side)
+  next = if @is_sunset() { none } else { take_up(edit @pile) }
+  @sales.push(sale)
+  @set_job(side, next)
+  sale
+}
