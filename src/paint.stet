@@ -1,0 +1,72 @@
+// The game's colors, and helpers for drawing with them.
+import extra/tui { Color, Frame, Style }
+import ./strip { Shade, Strip, air_ticks, soak_ticks }
+
+// Everything is drawn on a stage of this size, in the middle of the terminal.
+pub const stage_columns = 80
+pub const stage_rows = 24
+
+pub type Rgb = (u8, u8, u8)
+
+pub const night: Rgb = (22, 20, 38)
+pub const cream: Rgb = (244, 236, 218)
+pub const faded: Rgb = (168, 156, 150)
+pub const gold: Rgb = (255, 204, 92)
+pub const coral: Rgb = (255, 138, 112)
+pub const fresh_green: Rgb = (150, 196, 84)
+const steeped_green: Rgb = (62, 138, 70)
+
+pub table shade_color(shade: Shade) -> Rgb {
+  0 => (248, 245, 236)
+  1 => (168, 204, 238)
+  2 => (98, 148, 216)
+  3 => (52, 92, 180)
+  4 => (36, 48, 130)
+  5 => (20, 20, 72)
+}
+
+// Returns the color that's `part` out of `whole` of the way from one to the other.
+pub fn mix(from: Rgb, to: Rgb, part: Int, whole: Int) -> Rgb {
+  require 0 <= part <= whole and whole > 0
+
+  (
+    u8(from.0 + (Int(to.0) - from.0) * part / whole),
+    u8(from.1 + (Int(to.1) - from.1) * part / whole),
+    u8(from.2 + (Int(to.2) - from.2) * part / whole),
+  )
+}
+
+// A strip turns green as it soaks, and then little by little to its new blue.
+pub fn strip_color(piece: Strip) -> Rgb {
+  dry = shade_color(piece.shade)
+  wet = mix(if piece.green == 2 { steeped_green } else { fresh_green }, dry, piece.shade, 10)
+  if piece.green == 0 {
+    return mix(dry, wet, min(piece.soaked, soak_ticks), soak_ticks)
+  }
+
+  mix(wet, shade_color(piece.shade_when_aired()), piece.aired, air_ticks)
+}
+
+fn color(rgb: Rgb) -> Color { :rgb(rgb.0, rgb.1, rgb.2) }
+
+pub fn ink(text: Rgb, on: Rgb = night, bold: Bool = false) -> Style {
+  Style { color: color(text), background: color(on), bold }
+}
+
+pub fn fill(edit frame: Frame, column: Int, row: Int, width: Size, with_color: Rgb) {
+  frame.put(column, row, " ".repeat(width), ink(with_color, on: with_color))
+}
+
+// A piece of cloth with a label in its middle. It's made of blocks, so that it shows without color.
+pub fn swatch(edit frame: Frame, column: Int, row: Int, width: Size, dye: Rgb, label: Str) {
+  is_pale = 3 * Int(dye.0) + 6 * Int(dye.1) + dye.2 > 1300
+  frame.put(column, row, "█".repeat(width), ink(dye, on: dye))
+  frame.put(column + (width - 1) / 2, row, label, ink(if is_pale { night } else { cream }, on: dye))
+}
+
+pub fn centered(edit frame: Frame, row: Int, text: Str, style: Style) {
+  frame.put((stage_columns - text.char_count()) / 2, row, text, style)
+}
+
+// The player knows the strips as a to h.
+pub fn strip_letter(index: Int) -> Str { "abcdefgh"[index..index + 1] }
