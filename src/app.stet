@@ -1,12 +1,28 @@
 // The state of the interface, and what each of the player's commands does to it.
 import ./afternoon { Afternoon, Refusal, Side }
-import ./cloth { Depth, Move }
+import ./cloth { Cloth, Depth, Move }
 import ./orders
 
-pub type Command = choose(Side) | switch | up | down | number(Depth) | reverse | quit
+pub type Command =
+  | choose(Side)
+  | switch
+  | up
+  | down
+  | number(Depth)
+  | fold
+  | reverse
+  | unfold
+  | confirm
+  | cancel
+  | quit
+
+pub type Mode =
+  | working
+  | creasing(flap: Depth)  // choosing how many levels to fold up
 
 pub type App {
   pub readonly day: Afternoon,
+  pub readonly mode: Mode = :working,
   // The rope that the player is holding.
   pub readonly side: Side = :left,
   // Why the last command was refused.
@@ -20,7 +36,14 @@ pub fn App.tick(edit self) { @day.tick() }
 
 pub fn App.handle(edit self, command: Command) {
   @refusal = none
-  @work(command) catch refusal { @refusal = refusal }
+  @obey(command) catch refusal { @refusal = refusal }
+}
+
+fn App.obey(edit self, command: Command) {
+  match @mode {
+    :working => @work(command)
+    :creasing(flap) => @choose_crease(flap, command)
+  }
 }
 
 fn App.work(edit self, command: Command) {
@@ -30,15 +53,55 @@ fn App.work(edit self, command: Command) {
     :up => @hang_deeper(-1)
     :down => @hang_deeper(1)
     :number(depth) => @move(:hang(depth))
+    :fold => @start_fold()
     :reverse => @move(:reverse)
+    :unfold => @move(:unfold)
+    :confirm | :cancel => {}
     :quit => @has_quit = true
   }
+}
+
+fn App.held_cloth(self) -> Cloth {
+  job = @day.job(@side) else fail Refusal.empty_rope
+  job.cloth
 }
 
 fn App.move(edit self, move: Move) { @day.make_move(@side, move) }
 
 // The rope stops when the cloth is clear of the dye, or all of it is under.
 fn App.hang_deeper(edit self, levels: Int) {
-  job = @day.job(@side) else fail Refusal.empty_rope
-  @move(:hang((job.cloth.depth + levels).clamp(0, job.cloth.folding.height)))
+  held = @held_cloth()
+  @move(:hang((held.depth + levels).clamp(0, held.folding.height)))
+}
+
+// Lifts the cloth, and offers to fold it in half.
+fn App.start_fold(edit self) {
+  folds = @held_cloth().folding
+  half = folds.height / 2
+  if not folds.can_fold(half) { fail Refusal.too_short }
+  @move(:hang(0))
+  @mode = :creasing(half)
+}
+
+fn App.choose_crease(edit self, flap: Depth, command: Command) {
+  match command {
+    :up => @move_crease(flap + 1)
+    :down => @move_crease(flap - 1)
+    :number(0) => @mode = :working
+    :number(levels) => @finish_fold(levels)
+    :fold | :confirm => @finish_fold(flap)
+    else => {
+      @mode = :working
+      @work(command)
+    }
+  }
+}
+
+fn App.move_crease(edit self, flap: Int) {
+  if @held_cloth().folding.can_fold(flap) { @mode = :creasing(flap) }
+}
+
+fn App.finish_fold(edit self, flap: Depth) {
+  @move(:fold(flap))
+  @mode = :working
 }

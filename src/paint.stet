@@ -68,5 +68,17 @@ pub fn centered(edit frame: Frame, row: Int, text: Str, style: Style) {
   frame.put((stage_columns - text.char_count()) / 2, row, text, style)
 }
 
+// Centers a line such as "[f] fold  [q] quit", with the keys picked out and their brackets dropped.
+pub fn key_help(edit frame: Frame, row: Int, text: Str) {
+  var column = (stage_columns - text.char_count() + 2 * text.count("[")) / 2, is_key = false
+  for part in text.split_in(brackets) {
+    frame.put(column, row, part, if is_key { ink(gold, bold: true) } else { ink(faded) })
+    column += part.char_count()
+    is_key = not is_key
+  }
+}
+
+const brackets = ascii_set("[]")
+
 // The player knows the strips as a to h.
 pub fn strip_letter(index: Int) -> Str { "abcdefgh"[index..index + 1] }

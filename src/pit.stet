@@ -99,6 +99,24 @@ fn draw_cloth(edit frame: Frame, side: Side, piece: Cloth) {
   }
 }
 
+// Numbers the creases that a lifted cloth can be folded at, and marks the flap below the chosen
+// one.
+pub fn draw_crease(edit frame: Frame, side: Side, piece: Cloth, flap: Int, sky: [Rgb]) {
+  for levels in 1..piece.folding.height {
+    row = level_row(piece, levels - 1)
+    style = if levels == flap { ink(paint.gold, bold: true) } else { ink(wood, on: sky[row]) }
+    frame.put(
+      cloth_column(side) - 2,
+      row,
+      if levels == flap { "{levels}‾" } else { "{levels}" },
+      style,
+    )
+    if levels <= flap {
+      frame.put(cloth_column(side) + cloth_width, row, "↑", ink(paint.gold))
+    }
+  }
+}
+
 // Counts the creases between the cloth's top and this strip.
 fn layer_of(folds: Folding, strip: Int) -> Int {
   var creases = 0

@@ -2,7 +2,7 @@
 import extra/term_ui as ui
 import extra/tui { Frame, Key }
 import ./afternoon { Refusal }
-import ./app { App, Command }
+import ./app { App, Command, Mode }
 import ./cloth { Depth }
 import ./paint { ink, stage_columns, stage_rows }
 import ./pit
@@ -38,6 +38,8 @@ fn command_for(key: Key) -> Command? {
     :tab => :switch
     :up => :up
     :down => :down
+    :enter => :confirm
+    :escape => :cancel
     :char(char) => command_for_char(char.lower_ascii())
     else => none
   }
@@ -46,7 +48,9 @@ fn command_for(key: Key) -> Command? {
 fn command_for_char(char: Char) -> Command? {
   match char {
     ' ' => :number(0)
+    'f' => :fold
     'r' => :reverse
+    'u' => :unfold
     'q' => :quit
     else => :number(try Depth.of(try char.to_digit(10)))
   }
@@ -55,13 +59,23 @@ fn command_for_char(char: Char) -> Command? {
 fn stage(state: App) -> Frame {
   var frame = Frame.new((stage_columns, stage_rows))
   for row in 0..stage_rows { paint.fill(edit frame, 0, row, stage_columns, paint.night) }
-  pit.draw(edit frame, state.day, state.side, List.filled(pit.surface_row, paint.faded))
+  sky = List.filled(pit.surface_row, paint.faded)
+  pit.draw(edit frame, state.day, state.side, sky)
+  if state.mode is :creasing(flap) and state.day.job(state.side) is some(job) {
+    pit.draw_crease(edit frame, state.side, job.cloth, flap, sky)
+  }
+
   if state.refusal is some(refusal) {
     paint.centered(edit frame, 21, explain(refusal), ink(paint.coral, bold: true))
   }
 
-  paint.centered(edit frame, 22, "←→ rope  ↑↓ 1-8 depth  Space lift  r reverse", ink(paint.faded))
+  paint.key_help(edit frame, 23, keys_for(state.mode))
   frame
+}
+
+table keys_for(mode: Mode) -> Str {
+  :working     => "[←→] rope  [↑↓ 1-8] dip  [Space] lift  [f] fold  [r] reverse  [u] unfold"
+  :creasing(_) => "[↑↓] move the crease  [f] fold here  [1-7] fold up that many  [Esc] cancel"
 }
 
 table explain(refusal: Refusal) -> Str {

@@ -77,3 +77,33 @@ test "a screen of any size can be drawn" (columns: u8, rows: u8) {
   player.session.resize((Int(columns), Int(rows)))
   _ = player.screen()
 }
+
+test "f twice folds the cloth in half, and u shakes it out" {
+  var player = Player.at_pit()
+  player.press("8ff")
+  expect player.letters_on(7) == "ah" and player.letters_on(10) == "de"
+  player.press("ff1")
+  expect player.letters_on(10) == "adeh" and player.letters_on(11) == "bcfg"
+  player.press("ru")
+  for index in 0..8 {
+    expect player.letters_on(3 + index) == paint.strip_letter(index)
+  }
+}
+
+test "the crease is chosen by the arrows or by its number" {
+  var player = Player.at_pit()
+  player.press(each("f2", "f" + down + down + "\r", "f" + down.repeat(9) + up + "f"))
+  expect player.letters_on(10) == "fg" and player.state.mode is :working
+}
+
+test "another key leaves the cloth unfolded" {
+  var player = Player.at_pit()
+  player.press("f" + each("\x1b", " ", right))
+  expect player.letters_on(10) == "h" and player.state.mode is :working
+}
+
+test "all eight layers of the tightest bundle can be seen, and it folds no further" {
+  var player = Player.at_pit()
+  player.press("f4f2f1f")
+  expect player.letters_on(10) == "abcdefgh" and player.screen().contains("too short")
+}
