@@ -1,7 +1,7 @@
 // The state of the interface, and what each of the player's commands does to it.
 import ./afternoon { Afternoon, Refusal, Side }
 import ./cloth { Cloth, Depth, Move }
-import ./orders
+import ./orders { Order }
 
 pub type Command =
   | choose(Side)
@@ -30,7 +30,7 @@ pub type App {
   pub readonly has_quit: Bool = false,
 }
 
-pub fn App.new(seed: Int) -> App { App { day: Afternoon.new(orders.deal_pile(seed)) } }
+pub fn App.new(take pile: List<Order>) -> App { App { day: Afternoon.new(pile) } }
 
 pub fn App.tick(edit self) { @day.tick() }
 

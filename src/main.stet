@@ -7,6 +7,7 @@ import screen_io { ScreenIo }
 import terminal
 import extra/term_ui as ui
 import ./app { App }
+import ./orders
 import ./view
 
 // Bands of Indigo: fold and dip cloth to dye a pile of orders before sunset.
@@ -35,7 +36,8 @@ fn run_on_screen(edit app: App) -> ui.Ending {
 
 fn main() -> u8 {
   options = cli.read<Options>("indigo") catch e { return cli.report(e) }
-  var app = App.new(options.seed.map(seed => Int(seed)) else Random.below(1_000_000))
+  seed = options.seed.map(given => Int(given)) else Random.below(1_000_000)
+  var app = App.new(orders.deal_pile(seed))
   ending = run_on_screen(edit app) catch e {
     return io.report(1, "indigo: can't use the terminal: {e}")
   }

@@ -1,8 +1,9 @@
 // What the screen shows, and what each key does.
 import extra/term_ui as ui
 import extra/tui { Frame, Key }
-import ./afternoon { Refusal }
+import ./afternoon { Refusal, Side }
 import ./app { App, Command, Mode }
+import ./cards
 import ./cloth { Depth }
 import ./paint { ink, stage_columns, stage_rows }
 import ./pit
@@ -61,6 +62,10 @@ fn stage(state: App) -> Frame {
   for row in 0..stage_rows { paint.fill(edit frame, 0, row, stage_columns, paint.night) }
   sky = List.filled(pit.surface_row, paint.faded)
   pit.draw(edit frame, state.day, state.side, sky)
+  for side in Side.all {
+    cards.draw(edit frame, side, state.day.job(side), side == state.side)
+  }
+
   if state.mode is :creasing(flap) and state.day.job(state.side) is some(job) {
     pit.draw_crease(edit frame, state.side, job.cloth, flap, sky)
   }

@@ -1,4 +1,6 @@
 // A Session runs the view with no terminal.
+import ./orders { Order }
+import ./patterns { Pattern }
 
 const up = "\x1b[A"
 const down = "\x1b[B"
@@ -6,8 +8,12 @@ const right = "\x1b[C"
 
 type Player { state: App, session: ui.Session }
 
-fn Player.at_pit(seed: Int = 1) -> Player {
-  var player = Player { state: App.new(seed), session: ui.Session.new((80, 24)) }
+fn Player.at_pit(wanted: [Pattern] = [:wet_hem, :river, :sash]) -> Player {
+  Player.with_pile(wanted.map(pattern => Order { customer: :amina, pattern }))
+}
+
+fn Player.with_pile(pile: List<Order>) -> Player {
+  var player = Player { state: App.new(pile), session: ui.Session.new((80, 24)) }
   _ = player.screen()
   player
 }
@@ -26,6 +32,16 @@ fn Player.wait(edit self, time: Duration) {
     @session.advance(100ms)
     _ = @screen()
   }
+}
+
+// One strip's line on the left card, without the blocks that it's drawn in.
+fn Player.card_line(edit self, index: Int) -> Text {
+  var line = ""
+  for char in @screen().lines()[13 + index].char_list()[..23] {
+    if char != '█' { line.push_char(char) }
+  }
+
+  line.trim()
 }
 
 // The letters of the strips on one row of the pit's left half.
@@ -106,4 +122,29 @@ test "all eight layers of the tightest bundle can be seen, and it folds no furth
   var player = Player.at_pit()
   player.press("f4f2f1f")
   expect player.letters_on(10) == "abcdefgh" and player.screen().contains("too short")
+}
+
+test "a card follows a strip through its soaking and its airing" {
+  var player = Player.at_pit()
+  expect player.screen().contains("Amina: Wet hem") and player.screen().contains("Amina: River")
+  expect player.card_line(0) == "a 0 0 ✓" and player.card_line(7) == "h 1 0 1 dip"
+  player.press("5")
+  player.wait(2s)
+  expect player.card_line(7) == "h 1 0 soak ■■■··"
+  player.wait(1s)
+  expect player.card_line(7) == "h 1 0 lift"
+  player.press(" ")
+  player.wait(1s)
+  expect player.card_line(7) == "h 1 0 air  ■····"
+  player.wait(4s)
+  expect player.card_line(7) == "h 1 1 ✓" and player.card_line(3) == "d 0 1 too dark"
+}
+
+test "a card warns before a forgotten cloth takes up a second shade" {
+  var player = Player.at_pit()
+  player.press("1")
+  player.wait(12s)
+  expect player.card_line(7) == "h 1 0 lift! 3s"
+  player.wait(3s)
+  expect player.card_line(7) == "h 1 0 steeped +2"
 }

@@ -1,0 +1,74 @@
+// Draws the card beside each rope: the bands that its customer wants, and how each strip is doing.
+import extra/tui { Frame }
+import ./afternoon { Job, Side }
+import ./paint { Rgb, ink }
+import ./pit { surface_row }
+import ./strip { Shade, Strip, air_ticks, soak_ticks, steep_ticks, tick_time }
+
+const width = 23
+const height = 10
+
+const held_paper: Rgb = (84, 54, 38)
+const idle_paper: Rgb = (46, 32, 30)
+
+// How long before a strip takes up a second shade its card starts to count down.
+const warning_ticks = 60
+
+pub fn draw(edit frame: Frame, side: Side, rope: Job?, is_held: Bool) {
+  column = if side is :left { 0 } else { paint.stage_columns - width }
+  paper = if is_held { held_paper } else { idle_paper }
+  for row in 0..height {
+    paint.fill(edit frame, column, surface_row + row, width, paper)
+  }
+
+  job = rope else return frame.put(
+    column + 4,
+    surface_row + 4,
+    "No more orders",
+    ink(paint.faded, on: paper),
+  )
+
+  order = job.order
+  heading = ink(if is_held { paint.gold } else { paint.faded }, on: paper, bold: is_held)
+  small_print = ink(paint.faded, on: paper)
+  frame.put(column + 1, surface_row, "{order.customer.title}: {order.pattern.title}", heading)
+  frame.put(column + 1, surface_row + 1, " wants has  pays {order.price()}", small_print)
+
+  for index, piece in job.cloth.strips {
+    row = surface_row + 2 + index
+    wanted = order.pattern.bands[index]
+    (words, color) = status(piece, wanted)
+    frame.put(column + 1, row, paint.strip_letter(index), small_print)
+    paint.swatch(edit frame, column + 3, row, 4, paint.shade_color(wanted), "{wanted}")
+    paint.swatch(edit frame, column + 8, row, 4, paint.strip_color(piece), "{piece.shade}")
+    frame.put(column + 13, row, words, ink(color, on: paper))
+  }
+}
+
+fn status(piece: Strip, wanted: Shade) -> (Text, Rgb) {
+  if piece.soaked > 0 { return soaking_status(piece.soaked) }
+  if piece.green > 0 {
+    return ("air  {gauge(piece.aired, air_ticks)}", paint.shade_color(1))
+  }
+
+  if piece.shade > wanted { return ("too dark", paint.coral) }
+  if piece.shade == wanted { return ("✓", paint.fresh_green) }
+  ((wanted - piece.shade).with_noun("dip", "dips"), paint.cream)
+}
+
+fn soaking_status(soaked: Int) -> (Text, Rgb) {
+  ticks_left = steep_ticks - soaked
+  if soaked < soak_ticks {
+    return ("soak {gauge(soaked, soak_ticks)}", paint.fresh_green)
+  }
+
+  if ticks_left > warning_ticks { return ("lift", paint.gold) }
+  if ticks_left == 0 { return ("steeped +2", paint.coral) }
+  ("lift! {(tick_time * ticks_left).ms().ceil_div(1000)}s", paint.coral)
+}
+
+fn gauge(done: Int, total: Int) -> Text {
+  cells = 5
+  filled = done * cells / total
+  "■".repeat(filled) + "·".repeat(cells - filled)
+}
