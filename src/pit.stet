@@ -17,7 +17,7 @@ const cloth_width = 12
 
 const dye: Rgb = (14, 44, 52)
 const ripple: Rgb = (58, 104, 104)
-const clay: Rgb = (128, 78, 48)
+const clay: Rgb = (132, 82, 44)
 const wood: Rgb = (74, 46, 30)
 
 // `sky` has the color behind each row above the ground.

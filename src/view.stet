@@ -1,12 +1,13 @@
 // What the screen shows, and what each key does.
 import extra/term_ui as ui
 import extra/tui { Frame, Key }
-import ./afternoon { Refusal, Side }
+import ./afternoon { Afternoon, Refusal, Side }
 import ./app { App, Command, Mode }
 import ./cards
 import ./cloth { Depth }
 import ./paint { ink, stage_columns, stage_rows }
 import ./pit
+import ./sky
 import ./strip { tick_time }
 
 // This runs again after every key or timer, so the state changes only inside a handler.
@@ -60,14 +61,16 @@ fn command_for_char(char: Char) -> Command? {
 fn stage(state: App) -> Frame {
   var frame = Frame.new((stage_columns, stage_rows))
   for row in 0..stage_rows { paint.fill(edit frame, 0, row, stage_columns, paint.night) }
-  sky = List.filled(pit.surface_row, paint.faded)
-  pit.draw(edit frame, state.day, state.side, sky)
+  backdrop = sky.colors(state.day.ticks)
+  sky.draw(edit frame, state.day.ticks, backdrop)
+  draw_header(edit frame, state.day)
+  pit.draw(edit frame, state.day, state.side, backdrop)
   for side in Side.all {
     cards.draw(edit frame, side, state.day.job(side), side == state.side)
   }
 
   if state.mode is :creasing(flap) and state.day.job(state.side) is some(job) {
-    pit.draw_crease(edit frame, state.side, job.cloth, flap, sky)
+    pit.draw_crease(edit frame, state.side, job.cloth, flap, backdrop)
   }
 
   if state.refusal is some(refusal) {
@@ -76,6 +79,17 @@ fn stage(state: App) -> Frame {
 
   paint.key_help(edit frame, 23, keys_for(state.mode))
   frame
+}
+
+fn draw_header(edit frame: Frame, day: Afternoon) {
+  paint.fill(edit frame, 0, 0, stage_columns, paint.night)
+  frame.put(1, 0, "{day.pile.size} more in the pile", ink(paint.cream))
+  paint.centered(edit frame, 0, "{day.earned()} cowries", ink(paint.gold, bold: true))
+
+  is_late = day.ticks >= afternoon.sunset_tick * 9 / 10
+  clock = "{sky.time_of_day(day.ticks)}, sunset at 6"
+  style = if is_late { ink(paint.coral, bold: true) } else { ink(paint.cream) }
+  frame.put(stage_columns - 1 - clock.size, 0, clock, style)
 }
 
 table keys_for(mode: Mode) -> Str {

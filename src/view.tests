@@ -148,3 +148,10 @@ test "a card warns before a forgotten cloth takes up a second shade" {
   player.wait(3s)
   expect player.card_line(7) == "h 1 0 steeped +2"
 }
+
+test "a second of play is a minute of the afternoon" {
+  var player = Player.at_pit()
+  expect player.screen().contains("1:00 pm") and player.screen().contains("1 more in the pile")
+  player.wait(7s)
+  expect player.screen().contains("1:07 pm")
+}
