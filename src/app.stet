@@ -1,5 +1,5 @@
 // The state of the interface, and what each of the player's commands does to it.
-import ./afternoon { Afternoon, Refusal, Side }
+import ./afternoon { Afternoon, Refusal, Sale, Side }
 import ./cloth { Cloth, Depth, Move }
 import ./orders { Order }
 
@@ -13,12 +13,15 @@ pub type Command =
   | reverse
   | unfold
   | confirm
+  | yes
   | cancel
   | quit
 
 pub type Mode =
   | working
   | creasing(flap: Depth)  // choosing how many levels to fold up
+  | asking(Sale)           // whether to hand over a cloth that isn't right
+  | unfolding(Sale, ticks: Int)
 
 pub type App {
   pub readonly day: Afternoon,
@@ -32,7 +35,13 @@ pub type App {
 
 pub fn App.new(take pile: List<Order>) -> App { App { day: Afternoon.new(pile) } }
 
-pub fn App.tick(edit self) { @day.tick() }
+// The afternoon waits while a customer looks at a cloth.
+pub fn App.tick(edit self) {
+  match @mode {
+    :working | :creasing(_) | :asking(_) => @day.tick()
+    :unfolding(sale, ticks) => @mode = :unfolding(sale, ticks + 1)
+  }
+}
 
 pub fn App.handle(edit self, command: Command) {
   @refusal = none
@@ -43,6 +52,8 @@ fn App.obey(edit self, command: Command) {
   match @mode {
     :working => @work(command)
     :creasing(flap) => @choose_crease(flap, command)
+    :asking(_) => @answer(command)
+    :unfolding(_, _) => if command is :confirm | :cancel | :number(0) | :quit { @mode = :working }
   }
 }
 
@@ -56,7 +67,8 @@ fn App.work(edit self, command: Command) {
     :fold => @start_fold()
     :reverse => @move(:reverse)
     :unfold => @move(:unfold)
-    :confirm | :cancel => {}
+    :confirm => @offer_cloth()
+    :yes | :cancel => {}
     :quit => @has_quit = true
   }
 }
@@ -104,4 +116,20 @@ fn App.move_crease(edit self, flap: Int) {
 fn App.finish_fold(edit self, flap: Depth) {
   @move(:fold(flap))
   @mode = :working
+}
+
+// A cloth that isn't right takes a different key, so that a stray Enter can't throw an order away.
+fn App.offer_cloth(edit self) {
+  sale = @day.offer(@side)
+  if sale.dyed == sale.order.pattern.bands { @hand_over(@side) } else { @mode = :asking(sale) }
+}
+
+fn App.answer(edit self, command: Command) {
+  @mode = :working
+  if command is :yes { @hand_over(@side) } else { @work(command) }
+}
+
+fn App.hand_over(edit self, side: Side) {
+  @mode = :unfolding(@day.hand_over(side), 0)
+  if @day.job(side) is none { @side = side.other() }
 }

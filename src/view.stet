@@ -9,6 +9,7 @@ import ./paint { ink, stage_columns, stage_rows }
 import ./pit
 import ./sky
 import ./strip { tick_time }
+import ./unfolding
 
 // This runs again after every key or timer, so the state changes only inside a handler.
 pub fn show(edit state: App) {
@@ -53,6 +54,7 @@ fn command_for_char(char: Char) -> Command? {
     'f' => :fold
     'r' => :reverse
     'u' => :unfold
+    'y' => :yes
     'q' => :quit
     else => :number(try Depth.of(try char.to_digit(10)))
   }
@@ -61,6 +63,17 @@ fn command_for_char(char: Char) -> Command? {
 fn stage(state: App) -> Frame {
   var frame = Frame.new((stage_columns, stage_rows))
   for row in 0..stage_rows { paint.fill(edit frame, 0, row, stage_columns, paint.night) }
+  match state.mode {
+    :working | :creasing(_) | :asking(_) => draw_yard(edit frame, state)
+    :unfolding(sale, ticks) => unfolding.draw(edit frame, sale, ticks)
+  }
+
+  keys = keys_for(state.mode)
+  for i, line in keys { paint.key_help(edit frame, stage_rows - keys.size + i, line) }
+  frame
+}
+
+fn draw_yard(edit frame: Frame, state: App) {
   backdrop = sky.colors(state.day.ticks)
   sky.draw(edit frame, state.day.ticks, backdrop)
   draw_header(edit frame, state.day)
@@ -73,12 +86,15 @@ fn stage(state: App) -> Frame {
     pit.draw_crease(edit frame, state.side, job.cloth, flap, backdrop)
   }
 
-  if state.refusal is some(refusal) {
-    paint.centered(edit frame, 21, explain(refusal), ink(paint.coral, bold: true))
+  if warning(state) is some(text) {
+    paint.centered(edit frame, 21, text, ink(paint.coral, bold: true))
   }
+}
 
-  paint.key_help(edit frame, 23, keys_for(state.mode))
-  frame
+fn warning(state: App) -> Text? {
+  :asking(sale) = state.mode else return explain(try state.refusal)
+  off = sale.order.shades_off(sale.dyed).with_noun("shade", "shades")
+  "It's {off} off, and would earn {sale.payment()} of {sale.order.price()} cowries."
 }
 
 fn draw_header(edit frame: Frame, day: Afternoon) {
@@ -92,9 +108,16 @@ fn draw_header(edit frame: Frame, day: Afternoon) {
   frame.put(stage_columns - 1 - clock.size, 0, clock, style)
 }
 
-table keys_for(mode: Mode) -> Str {
-  :working     => "[←→] rope  [↑↓ 1-8] dip  [Space] lift  [f] fold  [r] reverse  [u] unfold"
-  :creasing(_) => "[↑↓] move the crease  [f] fold here  [1-7] fold up that many  [Esc] cancel"
+fn keys_for(mode: Mode) -> List<Text> {
+  match mode {
+    :working => [
+      "[←→] rope  [↑↓ 1-8] dip  [Space] lift  [f] fold  [r] reverse  [u] unfold",
+      "[Enter] hand over  [q] quit",
+    ]
+    :creasing(_) => ["[↑↓] move the crease  [f] fold here  [1-7] fold up that many  [Esc] cancel"]
+    :asking(_) => ["[y] hand it over anyway  [Esc] keep working"]
+    :unfolding(_, _) => ["[Enter] carry on"]
+  }
 }
 
 table explain(refusal: Refusal) -> Str {

@@ -34,6 +34,13 @@ fn Player.wait(edit self, time: Duration) {
   }
 }
 
+fn Player.dip(edit self, depth: Int) {
+  @press("{depth}")
+  @wait(3s)
+  @press(" ")
+  @wait(5s)
+}
+
 // One strip's line on the left card, without the blocks that it's drawn in.
 fn Player.card_line(edit self, index: Int) -> Text {
   var line = ""
@@ -154,4 +161,46 @@ test "a second of play is a minute of the afternoon" {
   expect player.screen().contains("1:00 pm") and player.screen().contains("1 more in the pile")
   player.wait(7s)
   expect player.screen().contains("1:07 pm")
+}
+
+test "an exact cloth is unfolded beside its order, while the afternoon waits" {
+  var player = Player.at_pit([:river, :wet_hem, :sash])
+  player.press("ff")
+  player.dip(2)
+  player.dip(2)
+  player.press("\r")
+  player.wait(2s)
+  expect player.screen().contains("Amina pays 40 of 40 cowries.")
+  expect player.screen().count("✓") == 8 and player.state.day.ticks == 160
+  player.press("\r")
+  expect player.screen().contains("Amina: Sash") and player.screen().contains("40 cowries")
+}
+
+test "a green cloth can't be handed over" {
+  var player = Player.at_pit()
+  player.press("4")
+  player.wait(3s)
+  player.press(" \r")
+  expect player.screen().contains("still green") and player.state.day.sales.is_empty()
+}
+
+test "a cloth that isn't right goes only after y" {
+  var player = Player.at_pit()
+  player.dip(5)
+  player.press("y\r\r\r")
+  expect player.screen().contains("It's 1 shade off, and would earn 12 of 20 cowries.")
+  expect player.state.day.sales.is_empty()
+  player.press("y")
+  player.wait(2s)
+  expect player.screen().contains("1 too dark") and player.state.day.earned() == 12
+}
+
+test "the cloth is shown in its original order, however it hung" {
+  var player = Player.at_pit()
+  player.press("r")
+  player.dip(1)
+  player.press("f3rf2\ry")
+  player.wait(2s)
+  lines = player.screen().lines().map(line => line.replace("█", "").words().list().join(" "))
+  expect lines[4] == "0 1 1 too dark" and lines[6] == "0 0 ✓" and lines[18] == "1 0 1 too pale"
 }

@@ -1,0 +1,69 @@
+// Draws a finished cloth as it's let down beside the bands that its customer wanted.
+import extra/tui { Frame }
+import ./afternoon { Sale }
+import ./folding { strip_count }
+import ./paint { ink }
+import ./strip { Shade }
+
+const top_row = 4
+const rows_per_strip = 2
+const cloth_width = 22
+const wanted_column = 16
+const dyed_column = 41
+
+// One more row is let down at each tick.
+pub const ticks_to_unfold = strip_count * rows_per_strip
+
+pub fn draw(edit frame: Frame, sale: Sale, ticks: Int) {
+  order = sale.order
+  heading = "{order.pattern.title}, for {order.customer.title}"
+  paint.centered(edit frame, 1, heading, ink(paint.gold, bold: true))
+  frame.put(wanted_column + 8, top_row - 1, "Wanted", ink(paint.faded))
+  frame.put(dyed_column + 6, top_row - 1, "Your cloth", ink(paint.faded))
+
+  for down in 0..ticks_to_unfold {
+    index = down / rows_per_strip
+    (wanted, dyed) = (order.pattern.bands[index], sale.dyed[index])
+    is_labeled = down % rows_per_strip == 0
+    row = top_row + down
+    draw_band(edit frame, wanted_column, row, wanted, is_labeled)
+    if down < ticks {
+      draw_band(edit frame, dyed_column, row, dyed, is_labeled)
+      if is_labeled { draw_remark(edit frame, row, dyed - wanted) }
+    } else if down == ticks {
+      frame.put(dyed_column - 1, row, "≡".repeat(cloth_width + 2), ink(paint.shade_color(dyed)))
+    }
+  }
+
+  if ticks >= ticks_to_unfold {
+    words = "\"{verdict(order.shades_off(sale.dyed))}\""
+    paid = "{order.customer.title} pays {sale.payment()} of {order.price()} cowries."
+    paint.centered(edit frame, 21, "{words}  {paid}", ink(paint.cream, bold: true))
+  }
+}
+
+fn draw_band(edit frame: Frame, column: Int, row: Int, shade: Shade, is_labeled: Bool) {
+  label = if is_labeled { "{shade}" } else { "" }
+  paint.swatch(edit frame, column, row, cloth_width, paint.shade_color(shade), label)
+}
+
+fn draw_remark(edit frame: Frame, row: Int, excess: Int) {
+  remark = if excess == 0 {
+    "✓"
+  } else if excess > 0 {
+    "{excess} too dark"
+  } else {
+    "{-excess} too pale"
+  }
+
+  color = if excess == 0 { paint.fresh_green } else { paint.coral }
+  frame.put(dyed_column + cloth_width + 2, row, remark, ink(color))
+}
+
+table verdict(shades_off: Int) -> Str {
+  0    => "Madalla! Just what I asked for."
+  1    => "Very nearly."
+  2    => "It will do for every day."
+  3    => "Well, it's blue."
+  else => "This isn't what I ordered."
+}
