@@ -3,6 +3,9 @@ import ./afternoon { Afternoon, Refusal, Sale, Side }
 import ./cloth { Cloth, Depth, Move }
 import ./orders { Order }
 
+// How many ticks it takes to let a finished cloth down in front of its customer.
+pub const ticks_to_unfold = 16
+
 pub type Command =
   | choose(Side)
   | switch
@@ -14,6 +17,7 @@ pub type Command =
   | unfold
   | confirm
   | yes
+  | again
   | cancel
   | quit
 
@@ -22,8 +26,11 @@ pub type Mode =
   | creasing(flap: Depth)  // choosing how many levels to fold up
   | asking(Sale)           // whether to hand over a cloth that isn't right
   | unfolding(Sale, ticks: Int)
+  | evening
 
 pub type App {
+  // The number that the pile was dealt from.
+  pub readonly seed: u32,
   pub readonly day: Afternoon,
   pub readonly mode: Mode = :working,
   // The rope that the player is holding.
@@ -33,13 +40,21 @@ pub type App {
   pub readonly has_quit: Bool = false,
 }
 
-pub fn App.new(take pile: List<Order>) -> App { App { day: Afternoon.new(pile) } }
+pub fn App.new(seed: u32) -> App { App.with_pile(orders.deal_pile(seed), seed) }
+
+pub fn App.with_pile(take pile: List<Order>, seed: u32 = 0) -> App {
+  App { seed, day: Afternoon.new(pile) }
+}
 
 // The afternoon waits while a customer looks at a cloth.
 pub fn App.tick(edit self) {
   match @mode {
-    :working | :creasing(_) | :asking(_) => @day.tick()
-    :unfolding(sale, ticks) => @mode = :unfolding(sale, ticks + 1)
+    :working | :creasing(_) | :asking(_) => {
+      @day.tick()
+      if @day.is_sunset() { @carry_on() }
+    }
+    :unfolding(sale, ticks) => @mode = :unfolding(sale, min(ticks + 1, ticks_to_unfold))
+    :evening => {}
   }
 }
 
@@ -53,7 +68,14 @@ fn App.obey(edit self, command: Command) {
     :working => @work(command)
     :creasing(flap) => @choose_crease(flap, command)
     :asking(_) => @answer(command)
-    :unfolding(_, _) => if command is :confirm | :cancel | :number(0) | :quit { @mode = :working }
+    :unfolding(sale, ticks) => if command is :confirm | :cancel | :quit {
+      if ticks < ticks_to_unfold { @mode = :unfolding(sale, ticks_to_unfold) } else { @carry_on() }
+    }
+    :evening => match command {
+      :again => self = App.new(@seed +% 1)
+      :quit => @has_quit = true
+      else => {}
+    }
   }
 }
 
@@ -68,7 +90,7 @@ fn App.work(edit self, command: Command) {
     :reverse => @move(:reverse)
     :unfold => @move(:unfold)
     :confirm => @offer_cloth()
-    :yes | :cancel => {}
+    :yes | :again | :cancel => {}
     :quit => @has_quit = true
   }
 }
@@ -132,4 +154,19 @@ fn App.answer(edit self, command: Command) {
 fn App.hand_over(edit self, side: Side) {
   @mode = :unfolding(@day.hand_over(side), 0)
   if @day.job(side) is none { @side = side.other() }
+}
+
+// Goes back to the pit if there's work and daylight left. After sunset, the cloths that are still
+// hanging go to their customers one at a time.
+fn App.carry_on(edit self) {
+  side = Side.all.first_where(rope => @day.job(rope) is not none) else {
+    @mode = :evening
+    return
+  }
+
+  @mode = :working
+  @refusal = none
+  if @day.is_sunset() {
+    @hand_over(side) catch _ { panic("a cloth was refused after sunset") }
+  }
 }

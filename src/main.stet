@@ -7,12 +7,11 @@ import screen_io { ScreenIo }
 import terminal
 import extra/term_ui as ui
 import ./app { App }
-import ./orders
 import ./view
 
 // Bands of Indigo: fold and dip cloth to dye a pile of orders before sunset.
 data Options {
-  seed: u32?,  // deal the same pile of orders each time
+  seed: u32?,  // play the pile of orders that has this number
 }
 
 Options is cli.Cli { seed as "--seed N" }
@@ -36,8 +35,7 @@ fn run_on_screen(edit app: App) -> ui.Ending {
 
 fn main() -> u8 {
   options = cli.read<Options>("indigo") catch e { return cli.report(e) }
-  seed = options.seed.map(given => Int(given)) else Random.below(1_000_000)
-  var app = App.new(orders.deal_pile(seed))
+  var app = App.new(options.seed else u32(Random.below(100_000)))
   ending = run_on_screen(edit app) catch e {
     return io.report(1, "indigo: can't use the terminal: {e}")
   }

@@ -1,6 +1,7 @@
 // Draws a finished cloth as it's let down beside the bands that its customer wanted.
 import extra/tui { Frame }
 import ./afternoon { Sale }
+import ./app { ticks_to_unfold }
 import ./folding { strip_count }
 import ./paint { ink }
 import ./strip { Shade }
@@ -11,26 +12,30 @@ const cloth_width = 22
 const wanted_column = 16
 const dyed_column = 41
 
-// One more row is let down at each tick.
-pub const ticks_to_unfold = strip_count * rows_per_strip
+const cloth_rows = strip_count * rows_per_strip
 
-pub fn draw(edit frame: Frame, sale: Sale, ticks: Int) {
+pub fn draw(edit frame: Frame, sale: Sale, ticks: Int, is_sunset: Bool) {
   order = sale.order
   heading = "{order.pattern.title}, for {order.customer.title}"
+  if is_sunset {
+    paint.centered(edit frame, 0, "The sun has set.", ink(paint.coral))
+  }
+
   paint.centered(edit frame, 1, heading, ink(paint.gold, bold: true))
   frame.put(wanted_column + 8, top_row - 1, "Wanted", ink(paint.faded))
   frame.put(dyed_column + 6, top_row - 1, "Your cloth", ink(paint.faded))
 
-  for down in 0..ticks_to_unfold {
+  rows_let_down = cloth_rows * ticks / ticks_to_unfold
+  for down in 0..cloth_rows {
     index = down / rows_per_strip
     (wanted, dyed) = (order.pattern.bands[index], sale.dyed[index])
     is_labeled = down % rows_per_strip == 0
     row = top_row + down
     draw_band(edit frame, wanted_column, row, wanted, is_labeled)
-    if down < ticks {
+    if down < rows_let_down {
       draw_band(edit frame, dyed_column, row, dyed, is_labeled)
       if is_labeled { draw_remark(edit frame, row, dyed - wanted) }
-    } else if down == ticks {
+    } else if down == rows_let_down {
       frame.put(dyed_column - 1, row, "≡".repeat(cloth_width + 2), ink(paint.shade_color(dyed)))
     }
   }

@@ -5,6 +5,7 @@ import ./afternoon { Afternoon, Refusal, Side }
 import ./app { App, Command, Mode }
 import ./cards
 import ./cloth { Depth }
+import ./evening
 import ./paint { ink, stage_columns, stage_rows }
 import ./pit
 import ./sky
@@ -55,6 +56,7 @@ fn command_for_char(char: Char) -> Command? {
     'r' => :reverse
     'u' => :unfold
     'y' => :yes
+    'n' => :again
     'q' => :quit
     else => :number(try Depth.of(try char.to_digit(10)))
   }
@@ -65,7 +67,8 @@ fn stage(state: App) -> Frame {
   for row in 0..stage_rows { paint.fill(edit frame, 0, row, stage_columns, paint.night) }
   match state.mode {
     :working | :creasing(_) | :asking(_) => draw_yard(edit frame, state)
-    :unfolding(sale, ticks) => unfolding.draw(edit frame, sale, ticks)
+    :unfolding(sale, ticks) => unfolding.draw(edit frame, sale, ticks, state.day.is_sunset())
+    :evening => evening.draw(edit frame, state.day, state.seed)
   }
 
   keys = keys_for(state.mode)
@@ -117,6 +120,7 @@ fn keys_for(mode: Mode) -> List<Text> {
     :creasing(_) => ["[↑↓] move the crease  [f] fold here  [1-7] fold up that many  [Esc] cancel"]
     :asking(_) => ["[y] hand it over anyway  [Esc] keep working"]
     :unfolding(_, _) => ["[Enter] carry on"]
+    :evening => ["[n] another afternoon  [q] quit"]
   }
 }
 

@@ -1,4 +1,5 @@
 // A Session runs the view with no terminal.
+import ./cloth { Move }
 import ./orders { Order }
 import ./patterns { Pattern }
 
@@ -13,7 +14,7 @@ fn Player.at_pit(wanted: [Pattern] = [:wet_hem, :river, :sash]) -> Player {
 }
 
 fn Player.with_pile(pile: List<Order>) -> Player {
-  var player = Player { state: App.new(pile), session: ui.Session.new((80, 24)) }
+  var player = Player { state: App.with_pile(pile), session: ui.Session.new((80, 24)) }
   _ = player.screen()
   player
 }
@@ -34,11 +35,17 @@ fn Player.wait(edit self, time: Duration) {
   }
 }
 
+// Like `wait`, but quick, since it draws only the last frame.
+fn Player.skip(edit self, time: Duration) {
+  for _ in 0..time.ms() / 100 { @state.tick() }
+  _ = @screen()
+}
+
 fn Player.dip(edit self, depth: Int) {
   @press("{depth}")
-  @wait(3s)
+  @skip(3s)
   @press(" ")
-  @wait(5s)
+  @skip(5s)
 }
 
 // One strip's line on the left card, without the blocks that it's drawn in.
@@ -203,4 +210,54 @@ test "the cloth is shown in its original order, however it hung" {
   player.wait(2s)
   lines = player.screen().lines().map(line => line.replace("█", "").words().list().join(" "))
   expect lines[4] == "0 1 1 too dark" and lines[6] == "0 0 ✓" and lines[18] == "1 0 1 too pale"
+}
+
+test "at sunset both cloths are unfolded as they are, and then the day is added up" {
+  var player = Player.at_pit()
+  player.dip(4)
+  player.press(each("", "f", "8", right + "\r"))
+  player.skip(291s)
+  expect player.screen().contains("5:59 pm")
+  player.wait(3s)
+  expect player.screen().contains("The sun has set.") and player.screen().contains("pays 20 of 20")
+  player.press("\r\r")
+  expect player.screen().contains("River, for Amina") and player.screen().contains("pays 0 of 40")
+  player.press("\r")
+  expect player.screen().contains("You earned 20 of 100 cowries.")
+  player.press("n")
+  expect player.state == App.new(1)
+}
+
+fn Player.follow(edit self, method: [Move]) {
+  for move in method {
+    @skip(1s)  // A person needs a moment for each step.
+    match move {
+      :hang(depth) => @dip(depth)
+      :fold(flap) => @press("f{flap}")
+      :reverse => @press("r")
+      :unfold => @press("u")
+    }
+  }
+}
+
+fn Player.finish_pile(edit self) {
+  while @state.day.job(@state.side) is some(job) {
+    @follow(patterns.method(job.order.pattern))
+    @press("\r\r\r")
+  }
+}
+
+fn ticks_to_follow(pattern: Pattern) -> Int {
+  patterns.method(pattern).sum(move => if move is :hang(_) { 90 } else { 10 })
+}
+
+test "even the slowest pile can be dyed exactly before sunset, one cloth at a time" {
+  slowest = [1, 2, 3, 4, 5].flat_map(grade => {
+    Pattern.all.filter(pattern => pattern.grade == grade).sorted_by(ticks_to_follow).split_off(2)
+  })
+
+  var player = Player.at_pit(slowest)
+  player.finish_pile()
+  expect player.screen().contains("The pile is done") and player.screen().count("✓") == 10
+  expect player.screen().contains("You earned 400 of 400 cowries.")
 }
