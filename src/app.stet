@@ -18,10 +18,12 @@ pub type Command =
   | confirm
   | yes
   | again
+  | pause
   | cancel
   | quit
 
 pub type Mode =
+  | reading  // the instructions, before the game or while it's paused
   | working
   | creasing(flap: Depth)  // choosing how many levels to fold up
   | asking(Sale)           // whether to hand over a cloth that isn't right
@@ -32,7 +34,7 @@ pub type App {
   // The number that the pile was dealt from.
   pub readonly seed: u32,
   pub readonly day: Afternoon,
-  pub readonly mode: Mode = :working,
+  pub readonly mode: Mode = :reading,
   // The rope that the player is holding.
   pub readonly side: Side = :left,
   // Why the last command was refused.
@@ -46,7 +48,7 @@ pub fn App.with_pile(take pile: List<Order>, seed: u32 = 0) -> App {
   App { seed, day: Afternoon.new(pile) }
 }
 
-// The afternoon waits while a customer looks at a cloth.
+// The afternoon waits while the player reads, or a customer looks at a cloth.
 pub fn App.tick(edit self) {
   match @mode {
     :working | :creasing(_) | :asking(_) => {
@@ -54,7 +56,7 @@ pub fn App.tick(edit self) {
       if @day.is_sunset() { @carry_on() }
     }
     :unfolding(sale, ticks) => @mode = :unfolding(sale, min(ticks + 1, ticks_to_unfold))
-    :evening => {}
+    :reading | :evening => {}
   }
 }
 
@@ -65,6 +67,11 @@ pub fn App.handle(edit self, command: Command) {
 
 fn App.obey(edit self, command: Command) {
   match @mode {
+    :reading => match command {
+      :confirm | :cancel | :pause | :number(0) => @mode = :working
+      :quit => @has_quit = true
+      else => {}
+    }
     :working => @work(command)
     :creasing(flap) => @choose_crease(flap, command)
     :asking(_) => @answer(command)
@@ -72,7 +79,7 @@ fn App.obey(edit self, command: Command) {
       if ticks < ticks_to_unfold { @mode = :unfolding(sale, ticks_to_unfold) } else { @carry_on() }
     }
     :evening => match command {
-      :again => self = App.new(@seed +% 1)
+      :again => self = App { ..App.new(@seed +% 1), mode: :working }
       :quit => @has_quit = true
       else => {}
     }
@@ -90,8 +97,9 @@ fn App.work(edit self, command: Command) {
     :reverse => @move(:reverse)
     :unfold => @move(:unfold)
     :confirm => @offer_cloth()
+    // The key for quitting is next to the digits, so it only pauses at first.
+    :pause | :quit => @mode = :reading
     :yes | :again | :cancel => {}
-    :quit => @has_quit = true
   }
 }
 

@@ -21,8 +21,8 @@ fn last_screen() -> Text {
 test "q quits, and the terminal is put back" {
   // If the q were lost, the program would rightly keep running.
   run_as_written()
-  Stdin.after(1s, "4")
-  Stdin.after(2s, "q")
+  Stdin.after(1s, "\r4")
+  Stdin.after(2s, "qq")
   expect main() == 0 and Terminal.mode is :normal
   expect last_screen().contains("4 of 8 strips")
 }

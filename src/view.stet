@@ -6,6 +6,7 @@ import ./app { App, Command, Mode }
 import ./cards
 import ./cloth { Depth }
 import ./evening
+import ./lesson
 import ./paint { ink, stage_columns, stage_rows }
 import ./pit
 import ./sky
@@ -57,6 +58,7 @@ fn command_for_char(char: Char) -> Command? {
     'u' => :unfold
     'y' => :yes
     'n' => :again
+    'p' | '?' => :pause
     'q' => :quit
     else => :number(try Depth.of(try char.to_digit(10)))
   }
@@ -66,6 +68,7 @@ fn stage(state: App) -> Frame {
   var frame = Frame.new((stage_columns, stage_rows))
   for row in 0..stage_rows { paint.fill(edit frame, 0, row, stage_columns, paint.night) }
   match state.mode {
+    :reading => lesson.draw(edit frame)
     :working | :creasing(_) | :asking(_) => draw_yard(edit frame, state)
     :unfolding(sale, ticks) => unfolding.draw(edit frame, sale, ticks, state.day.is_sunset())
     :evening => evening.draw(edit frame, state.day, state.seed)
@@ -113,9 +116,10 @@ fn draw_header(edit frame: Frame, day: Afternoon) {
 
 fn keys_for(mode: Mode) -> List<Text> {
   match mode {
+    :reading => ["[Enter] go to the pit  [q] quit", "The sun waits while you read."]
     :working => [
       "[←→] rope  [↑↓ 1-8] dip  [Space] lift  [f] fold  [r] reverse  [u] unfold",
-      "[Enter] hand over  [q] quit",
+      "[Enter] hand over  [p] pause and help  [q] quit",
     ]
     :creasing(_) => ["[↑↓] move the crease  [f] fold here  [1-7] fold up that many  [Esc] cancel"]
     :asking(_) => ["[y] hand it over anyway  [Esc] keep working"]

@@ -15,7 +15,7 @@ fn Player.at_pit(wanted: [Pattern] = [:wet_hem, :river, :sash]) -> Player {
 
 fn Player.with_pile(pile: List<Order>) -> Player {
   var player = Player { state: App.with_pile(pile), session: ui.Session.new((80, 24)) }
-  _ = player.screen()
+  player.press("\r")
   player
 }
 
@@ -225,7 +225,7 @@ test "at sunset both cloths are unfolded as they are, and then the day is added 
   player.press("\r")
   expect player.screen().contains("You earned 20 of 100 cowries.")
   player.press("n")
-  expect player.state == App.new(1)
+  expect player.state.day == App.new(1).day and player.state.mode is :working
 }
 
 fn Player.follow(edit self, method: [Move]) {
@@ -260,4 +260,22 @@ test "even the slowest pile can be dyed exactly before sunset, one cloth at a ti
   player.finish_pile()
   expect player.screen().contains("The pile is done") and player.screen().count("✓") == 10
   expect player.screen().contains("You earned 400 of 400 cowries.")
+}
+
+test "the instructions pause the afternoon" {
+  var player = Player.at_pit()
+  player.press("4" + each("p", "?", "q"))
+  player.wait(1s)
+  expect player.screen().contains("Lower the cloth for 3s") and player.state.day.ticks == 0
+  player.press("\r")
+  player.wait(1s)
+  expect player.screen().contains("4 of 8 strips") and player.state.day.ticks == 10
+}
+
+test "it takes a second q to give up an afternoon" {
+  var player = Player.at_pit()
+  player.press("q")
+  expect not player.session.has_quit()
+  player.press("q")
+  expect player.session.has_quit()
 }

@@ -1,0 +1,55 @@
+// Draws the page of instructions, which opens the game and is shown again while it's paused.
+import extra/tui { Frame }
+import ./afternoon { pit_room }
+import ./paint { ink }
+import ./strip { air_ticks, darkest, soak_ticks, steep_ticks, tick_time }
+
+const margin = 5
+const banner = [0, 1, 2, 3, 4, 5, 5, 4, 3, 2, 1, 0]
+
+pub fn draw(edit frame: Frame) {
+  for i, shade in banner {
+    for row in 1..=3 {
+      paint.swatch(edit frame, 4 + 6 * i, row, 6, paint.shade_color(shade), "")
+    }
+  }
+
+  title = ink(paint.cream, on: paint.shade_color(darkest), bold: true)
+  paint.centered(edit frame, 2, "   B A N D S   O F   I N D I G O   ", title)
+
+  opening = "You're an apprentice at the dye pits of Kano, with a pile of orders."
+  frame.put(margin, 5, opening, ink(paint.cream))
+  frame.put(margin, 6, "Match each customer's bands of blue before the sun sets.", ink(paint.cream))
+
+  for i, (topic, first, second) in topics() {
+    row = 8 + 3 * i
+    frame.put(margin, row, topic, ink(paint.gold, bold: true))
+    frame.put(margin + 7, row, first, ink(paint.cream))
+    frame.put(margin + 7, row + 1, second, ink(paint.faded))
+  }
+}
+
+fn topics() -> List<(Text, Text, Text)> {
+  [
+    (
+      "Dip",
+      "Lower the cloth for {tick_time * soak_ticks}, and what's under turns green.",
+      "Don't forget it: after {tick_time * steep_ticks} it takes up two shades.",
+    ),
+    (
+      "Air",
+      "Lift it for {tick_time * air_ticks}, and the green turns one shade bluer.",
+      "Dip again to go darker. Nothing makes a strip lighter.",
+    ),
+    (
+      "Fold",
+      "Reverse the cloth to reach its top, or fold it to reach its middle.",
+      "Strips that are folded together are dyed together.",
+    ),
+    (
+      "Share",
+      "You have two ropes, so soak one cloth while the other airs.",
+      "The pit has room for {pit_room} strips at once.",
+    ),
+  ]
+}
