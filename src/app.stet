@@ -18,6 +18,7 @@ pub type Command =
   | confirm
   | yes
   | again
+  | hint
   | pause
   | cancel
   | quit
@@ -39,6 +40,7 @@ pub type App {
   pub readonly side: Side = :left,
   // Why the last command was refused.
   pub readonly refusal: Refusal? = none,
+  pub readonly is_hint_shown: Bool = false,
   pub readonly has_quit: Bool = false,
 }
 
@@ -97,6 +99,7 @@ fn App.work(edit self, command: Command) {
     :reverse => @move(:reverse)
     :unfold => @move(:unfold)
     :confirm => @offer_cloth()
+    :hint => @is_hint_shown = not @is_hint_shown
     // The key for quitting is next to the digits, so it only pauses at first.
     :pause | :quit => @mode = :reading
     :yes | :again | :cancel => {}
@@ -161,6 +164,7 @@ fn App.answer(edit self, command: Command) {
 
 fn App.hand_over(edit self, side: Side) {
   @mode = :unfolding(@day.hand_over(side), 0)
+  @is_hint_shown = false
   if @day.job(side) is none { @side = side.other() }
 }
 

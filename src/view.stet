@@ -8,6 +8,7 @@ import ./cloth { Depth }
 import ./evening
 import ./lesson
 import ./paint { ink, stage_columns, stage_rows }
+import ./patterns { Pattern }
 import ./pit
 import ./sky
 import ./strip { tick_time }
@@ -59,6 +60,7 @@ fn command_for_char(char: Char) -> Command? {
     'y' => :yes
     'n' => :again
     'p' | '?' => :pause
+    'h' => :hint
     'q' => :quit
     else => :number(try Depth.of(try char.to_digit(10)))
   }
@@ -94,7 +96,20 @@ fn draw_yard(edit frame: Frame, state: App) {
 
   if warning(state) is some(text) {
     paint.centered(edit frame, 21, text, ink(paint.coral, bold: true))
+  } else if state.is_hint_shown and state.day.job(state.side) is some(job) {
+    paint.centered(edit frame, 21, hint(job.order.pattern), ink(paint.cream))
   }
+}
+
+fn hint(pattern: Pattern) -> Text {
+  steps = patterns.method(pattern).map(move => match move {
+    :hang(depth) => "dip {depth}"
+    :fold(flap) => "fold {flap}"
+    :reverse => "reverse"
+    :unfold => "unfold"
+  })
+
+  "From white: {steps.join(", ")}. Air each dip."
 }
 
 fn warning(state: App) -> Text? {
@@ -119,7 +134,7 @@ fn keys_for(mode: Mode) -> List<Text> {
     :reading => ["[Enter] go to the pit  [q] quit", "The sun waits while you read."]
     :working => [
       "[←→] rope  [↑↓ 1-8] dip  [Space] lift  [f] fold  [r] reverse  [u] unfold",
-      "[Enter] hand over  [p] pause and help  [q] quit",
+      "[Enter] hand over  [h] hint  [p] pause and help  [q] quit",
     ]
     :creasing(_) => ["[↑↓] move the crease  [f] fold here  [1-7] fold up that many  [Esc] cancel"]
     :asking(_) => ["[y] hand it over anyway  [Esc] keep working"]

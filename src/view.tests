@@ -279,3 +279,19 @@ test "it takes a second q to give up an afternoon" {
   player.press("q")
   expect player.session.has_quit()
 }
+
+test "h gives the master's method for the cloth in hand" {
+  var player = Player.at_pit()
+  player.press("h" + right)
+  expect player.screen().contains("From white: fold 4, dip 2, dip 2. Air each dip.")
+  player.press(each("h", "\ry\r\r"))
+  expect player.state.mode is :working and not player.screen().contains("From white")
+}
+
+test "every order's name and hint fit on the screen" {
+  pattern = each(Pattern.all)
+  var player = Player.with_pile([Order { customer: :danladi, pattern }])
+  player.press("h")
+  expect player.screen().contains("Danladi: {pattern.title}")
+  expect player.screen().contains(hint(pattern))
+}
