@@ -39,11 +39,11 @@ fn topics() -> List<(Text, Text, Text)> {
     (
       "Air",
       "Lift it for {tick_time * air_ticks}, and the green turns one shade bluer.",
-      "Dip again to go darker. Nothing makes a strip lighter.",
+      "Once it's blue, dip again to go darker. It never gets lighter.",
     ),
     (
       "Fold",
-      "Reverse the cloth to reach its top, or fold it to reach its middle.",
+      "Reverse a cloth to dip its top, or fold it to dip its middle.",
       "Strips that are folded together are dyed together.",
     ),
     (

@@ -22,7 +22,7 @@ pub table shade_color(shade: Shade) -> Rgb {
   2 => (98, 148, 216)
   3 => (52, 92, 180)
   4 => (36, 48, 130)
-  5 => (20, 20, 72)
+  5 => (26, 20, 88)
 }
 
 // Returns the color that's `part` out of `whole` of the way from one to the other.
