@@ -76,6 +76,13 @@ pub fn Afternoon.tick(edit self) {
   claim is_no_lighter(@left, old @left) and is_no_lighter(@right, old @right)
   claim @sales == old @sales and @pile == old @pile
 
+  // Each cloth's time passes alike, whatever is on the other rope.
+  claim every side: Side {
+    if not old @is_sunset() and old @job(side) is some(before) {
+      @job(side) is some(now) and now.cloth == before.cloth.after_tick()
+    }
+  }
+
   if @is_sunset() { return }
   @ticks += 1
   @left = @left.map(job => Job { ..job, cloth: job.cloth.after_tick() })
@@ -85,6 +92,15 @@ pub fn Afternoon.tick(edit self) {
 pub fn Afternoon.make_move(edit self, side: Side, move: Move) {
   claim if fails { identical(self, old self) }
   claim if old @is_sunset() { fails }
+
+  // In daylight, a move that the cloth allows is made exactly when the pit has room for it.
+  claim if not old @is_sunset()
+      and old @job(side) is some(job)
+      and job.cloth.after_move(move) is some(moved) {
+    succeeds == (moved.strips_in_dye() + room_taken(old @job(side.other())) <= pit_room)
+      and if succeeds { @job(side)?.cloth == moved }
+  }
+
   claim @job(side.other()) == old @job(side.other())
   claim @sales == old @sales and @pile == old @pile and @ticks == old @ticks
   claim if old @job(side) is some(before) {
@@ -113,6 +129,9 @@ pub fn Afternoon.hand_over(edit self, side: Side) -> Sale {
   claim if fails { identical(self, old self) }
   claim @job(side.other()) == old @job(side.other()) and @ticks == old @ticks
 
+  // A cloth is refused only while it's green and there's daylight to air it in.
+  claim succeeds == (old @job(side) is some(job) and (old @is_sunset() or not job.cloth.is_green()))
+
   // The customer gets their own cloth, strip for strip in its original order, and pays once.
   claim if succeeds {
     old @job(side) is some(job)
@@ -123,7 +142,11 @@ pub fn Afternoon.hand_over(edit self, side: Side) -> Sale {
 
   // The order leaves the rope, and none is lost from the pile or taken from it twice.
   claim if succeeds {
-    if @job(side) is some(next) { [next.order] + @pile == old @pile } else { @pile == old @pile }
+    if @job(side) is some(next) {
+      [next.order] + @pile == old @pile and next.cloth == Cloth.new()
+    } else {
+      @pile == old @pile and (@pile.is_empty() or @is_sunset())
+    }
   }
 
   sale = @offer(side)

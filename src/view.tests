@@ -295,3 +295,54 @@ test "every order's name and hint fit on the screen" {
   expect player.screen().contains("Danladi: {pattern.title}")
   expect player.screen().contains(hint(pattern))
 }
+
+// Keys that matter, and time, so that random play gets somewhere.
+type Input = key(KeyIndex) | wait(u8)
+type KeyIndex = Int where 0 <= it < playing_keys.size
+
+const playing_keys: List<Text> = [
+  "1",
+  "2",
+  "4",
+  "8",
+  " ",
+  "f",
+  "ff",
+  "f1",
+  "f7",
+  "r",
+  "u",
+  "\t",
+  "\r",
+  "\ry\r\r",
+  "\x1b",
+  "h",
+  "p",
+  up,
+  down,
+]
+
+test "no play breaks the screen, or shows a customer a lighter cloth" (
+  seed: u32,
+  inputs: List<Input>,
+) {
+  var player = Player.with_pile(orders.deal_pile(seed))
+  player.skip(each(0s, 280s))
+  for input in inputs {
+    before = player.state.day
+    match input {
+      :key(index) => player.press(playing_keys[index])
+      :wait(ticks) => player.skip(100ms * ticks)
+    }
+
+    now = player.state.day
+    for job in Side.all.filter_map(side => before.job(side)) {
+      hanging = Side.all.filter_map(side => now.job(side)).filter(other => other.order == job.order)
+      sold = now.sales.filter(sale => sale.order == job.order)
+      found = hanging.map(other => other.cloth.bands()) + sold.map(sale => sale.dyed)
+      [bands] = found else { panic("the order was lost or doubled") }
+
+      for i, shade in job.cloth.bands() { expect bands[i] >= shade }
+    }
+  }
+}

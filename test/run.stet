@@ -1,6 +1,6 @@
 // Types into the built program, PROGRAM, on a terminal of its own, and checks what it draws.
 //
-// Keep this to starting, a key or two and quitting. Test whole screens with a ui.Session.
+// It plays one order. Whole screens and whole afternoons are tested with a ui.Session.
 import exec
 import net
 import settings
@@ -25,15 +25,25 @@ fn main() {
     input_permit: exec.any_input(),
   }
 
-  // To pass arguments, write "{program} ARG" in place of `program`.
   :started(child) = exec.start(program, options) else panic("it didn't start")
   terminal = Exec.stream(child, :input) else panic("it has no terminal")
   var screen = tui.Pane.new(80, 24, 0)
   wait_for(terminal, edit screen, "apprentice")
   terminal.add("\r".bytes)
   wait_for(terminal, edit screen, "0 of 8 strips")
-  terminal.add("4".bytes)
-  wait_for(terminal, edit screen, "4 of 8 strips")
+  terminal.add("8".bytes)
+  wait_for(terminal, edit screen, "8 of 8 strips")
+
+  // Dye the whole cloth once by the real clock, and sell it. No customer wants it quite like that.
+  wait_for(terminal, edit screen, "█ lift")
+  terminal.add(" ".bytes)
+  wait_for(terminal, edit screen, "█ air")
+  wait_for(terminal, edit screen, "██ █1██")
+  terminal.add("\ry".bytes)
+  wait_for(terminal, edit screen, "Your cloth")
+  wait_for(terminal, edit screen, "of 20 cowries.")
+  terminal.add("\r".bytes)
+  wait_for(terminal, edit screen, "7 more in the pile")
   terminal.add("qq".bytes)
 
   // Read to the end, since it can't end while the terminal's buffer is full.
