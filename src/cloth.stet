@@ -1,5 +1,4 @@
 // A cloth on its rope: its strips, how they're folded, and how deep the bundle hangs.
-import arrays
 import ./folding { Folding, strip_count }
 import ./strip { Shade, Strip }
 
@@ -35,7 +34,9 @@ pub fn Cloth.strips_in_dye(self) -> Int { @folding.levels.count(level => level <
 pub fn Cloth.bands(self) -> Bands {
   claim every i in 0..strip_count { result[i] == @strips[i].shade }
 
-  arrays.map(@strips, strip => strip.shade)
+  var bands: Bands = [0; strip_count]
+  for i, strip in @strips { bands[i] = strip.shade }
+  bands
 }
 
 pub fn Cloth.is_green(self) -> Bool { @strips.any(strip => strip.green > 0) }

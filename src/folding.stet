@@ -1,8 +1,6 @@
 // How a cloth is folded. The strips are numbered from the top of the flat cloth, and a folding only
 // says which level each one hangs at. Level 0 is the lowest, and so the first to reach the dye.
 
-import arrays
-
 pub const strip_count = 8
 
 pub type Level = Int where 0 <= it < strip_count
@@ -35,10 +33,9 @@ pub fn Folding.folded(self, flap: Int) -> Folding {
     }
   }
 
-  Folding {
-    levels: arrays.map(@levels, level => distance_from_crease(level, flap)),
-    height: max(flap, @height - flap),
-  }
+  var levels = @levels
+  for i, level in @levels { levels[i] = distance_from_crease(level, flap) }
+  Folding { levels, height: max(flap, @height - flap) }
 }
 
 fn distance_from_crease(level: Level, flap: Height) -> Level {
@@ -50,5 +47,7 @@ pub fn Folding.reversed(self) -> Folding {
   claim result.height == @height
   claim every i in 0..strip_count { result.levels[i] + @levels[i] == @height - 1 }
 
-  Folding { levels: arrays.map(@levels, level => Level(@height - 1 - level)), height: @height }
+  var levels = @levels
+  for i, level in @levels { levels[i] = @height - 1 - level }
+  Folding { levels, height: @height }
 }

@@ -16,18 +16,19 @@ import ./unfolding
 
 // This runs again after every key or timer, so the state changes only inside a handler.
 pub fn show(edit state: App) {
-  ui.intercept_keys(event => {
-    :key(key, :plain) = event else return false
-    state.handle(command_for(key) else return false)
-    if state.has_quit { ui.quit() }
-    true
-  })
-
   ui.with_size((columns, rows) => {
     // The afternoon waits while the player can't see it.
     if columns < stage_columns or rows < stage_rows {
+      if ui.is_pressed(:char('q')) { ui.quit() }
       return ui.text("Paused. The game needs a terminal of {stage_columns} by {stage_rows}.")
     }
+
+    ui.intercept_keys(event => {
+      :key(key, :plain) = event else return false
+      state.handle(command_for(key) else return false)
+      if state.has_quit { ui.quit() }
+      true
+    })
 
     if ui.every("tick", tick_time) { state.tick() }
     ui.canvas((edit frame) => {

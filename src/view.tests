@@ -98,8 +98,12 @@ test "the afternoon waits while the terminal is too small" {
   player.wait(1s)
   player.session.resize(each((79, 24), (80, 23)))
   expect player.screen().contains("Paused")
+  before = player.state
+  player.press("4\ry")
   player.wait(1s)
-  expect player.state.day.ticks == 10
+  expect player.state == before and player.state.day.ticks == 10
+  player.press("q")
+  expect player.session.has_quit()
 }
 
 test "a screen of any size can be drawn" (columns: u8, rows: u8) {
