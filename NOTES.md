@@ -14,3 +14,17 @@
 5. Every order can be dyed exactly, and the whole pile can be finished before sunset.
 6. A customer pays once: the full price for the exact bands, and nothing for undyed cloth.
 7. The pit never holds more than it has room for, and nothing is dyed after sunset.
+
+## Other rules
+- A soaking or an airing that's interrupted starts again from nothing. Green stays on a strip until
+  it has aired, so a second short dip before then is wasted.
+- Shades run from 0 to 5, and orders ask for 4 at most.
+- Folding, reversing and unfolding lift the cloth clear and take no time. Unfolding also turns it
+  the right way up.
+- A green cloth can't be handed over before sunset. One that isn't exact needs a `y` as well, which
+  is also the way to give up on an order.
+- At sunset, the cloths on the ropes go to their customers as they are, and green counts for nothing.
+- The afternoon waits on the instructions, while a customer looks at a cloth, and while the terminal
+  is too small. It runs while the player chooses a crease or reads a hint, and hints are free.
+- A pile has two patterns from each of five grades, easiest first, at 20 to 60 cowries.
+- Another afternoon, by `n`, uses the next pile number. Nothing is saved between runs.

@@ -44,3 +44,12 @@ test "it says so if there's no terminal" {
   Terminal.attached = false
   expect main() == 1 and Log.lines.any(line => line.contains("can't use the terminal"))
 }
+
+test "--seed chooses the pile" {
+  run_as_written()
+  Env.arguments = ["--seed", "1"]
+  Stdin.after(1s, "\r")
+  Stdin.after(2s, "qq")
+  expect main() == 0
+  expect last_screen().contains("Yusuf: First rain") and last_screen().contains("Amina: Wet hem")
+}
