@@ -16,8 +16,10 @@
 7. The pit never holds more than it has room for, and nothing is dyed after sunset.
 
 ## Other rules
-- A soaking or an airing that's interrupted starts again from nothing. Green stays on a strip until
-  it has aired, so a second short dip before then is wasted.
+- A soaking or an airing that's interrupted, however briefly, starts again from nothing. A move
+  interrupts only the strips that it takes into or out of the dye. Green stays on a strip until it
+  has aired, so a second short dip before then is wasted.
+- Time passes in ticks of a tenth of a second, so a soaking or an airing may finish that much early.
 - Shades run from 0 to 5, and orders ask for 4 at most.
 - Folding, reversing and unfolding lift the cloth clear and take no time. Unfolding also turns it
   the right way up.

@@ -37,7 +37,7 @@ and anything worse earns nothing. Every pile is worth 400 cowries.
 ## What's proved
 - A strip darkens only when it finishes an airing after a finished soaking of its own. No other
   strip affects it, on its own cloth or the other one.
-- No strip ever gets lighter, and folding, reversing or lowering a cloth changes no strip.
+- No strip ever gets lighter, and folding, reversing or lowering a cloth changes no strip's shade.
 - A fold brings together just the strips that mirror each other across the crease. They then hang at
   the same depth until the cloth is unfolded.
 - Unfolding restores the original order, and a customer gets their own cloth in that order.

@@ -104,9 +104,10 @@ pub fn Afternoon.make_move(edit self, side: Side, move: Move) {
   claim @job(side.other()) == old @job(side.other())
   claim @sales == old @sales and @pile == old @pile and @ticks == old @ticks
   claim if old @job(side) is some(before) {
-    @job(side) is some(now)
-      and now.order == before.order
-      and now.cloth.strips == before.cloth.strips
+    @job(side) is some(now) and now.order == before.order and every i in 0..strip_count {
+      now.cloth.strips[i].shade == before.cloth.strips[i].shade
+        and now.cloth.strips[i].green == before.cloth.strips[i].green
+    }
   }
 
   if @is_sunset() { fail Refusal.after_sunset }

@@ -18,6 +18,10 @@ pub type Cloth {
   pub readonly depth: Depth,
 }
   claim @depth <= @folding.height
+  // No part of a soaking survives a moment in the air, and no part of an airing one in the dye.
+  claim every i in 0..strip_count {
+    if @folding.levels[i] < @depth { @strips[i].aired == 0 } else { @strips[i].soaked == 0 }
+  }
 
 pub fn Cloth.new() -> Cloth {
   Cloth { strips: [Strip.new(); strip_count], folding: Folding.flat(), depth: 0 }
@@ -44,8 +48,13 @@ pub fn Cloth.is_green(self) -> Bool { @strips.any(strip => strip.green > 0) }
 // Returns the cloth after a move, or none if the bundle is too short for it. The cloth is lifted
 // clear of the dye to fold, reverse or unfold it.
 pub fn Cloth.after_move(self, move: Move) -> Cloth? {
-  // Handling a cloth doesn't dye it, bleach it or shuffle its strips.
-  claim if result is some(moved) { moved.strips == @strips }
+  // Handling a cloth doesn't dye it, bleach it or shuffle its strips. It only interrupts those that
+  // it takes into or out of the dye.
+  claim if result is some(moved) {
+    every i in 0..strip_count {
+      moved.strips[i] == @strips[i].placed(moved.folding.levels[i] < moved.depth)
+    }
+  }
 
   claim if move is :unfold {
     result is some(flat)
@@ -64,14 +73,20 @@ pub fn Cloth.after_move(self, move: Move) -> Cloth? {
   }
 
   match move {
-    :hang(depth) => if depth <= @folding.height { Cloth { ..self, depth } } else { none }
-    :fold(flap) => if @folding.can_fold(flap) { @refolded(@folding.folded(flap)) } else { none }
-    :reverse => @refolded(@folding.reversed())
-    :unfold => @refolded(Folding.flat())
+    :hang(depth) => if depth <= @folding.height { @rehung(@folding, depth) } else { none }
+    :fold(flap) => if @folding.can_fold(flap) { @rehung(@folding.folded(flap), 0) } else { none }
+    :reverse => @rehung(@folding.reversed(), 0)
+    :unfold => @rehung(Folding.flat(), 0)
   }
 }
 
-fn Cloth.refolded(self, folding: Folding) -> Cloth { Cloth { strips: @strips, folding, depth: 0 } }
+fn Cloth.rehung(self, folding: Folding, depth: Depth) -> Cloth {
+  proved require depth <= folding.height
+
+  var strips = @strips
+  for i, strip in @strips { strips[i] = strip.placed(folding.levels[i] < depth) }
+  Cloth { strips, folding, depth }
+}
 
 pub fn Cloth.after_tick(self) -> Cloth {
   claim result.folding == @folding and result.depth == @depth

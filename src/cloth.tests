@@ -60,3 +60,39 @@ test "a bundle can't hang deeper than it's long, or be folded at its edge" {
   cloth.make(:fold(4))
   expect cloth.after_move(each(Move.hang(5), Move.fold(0), Move.fold(4))) is none
 }
+
+test "a lift between two ticks starts the soaking again" {
+  var cloth = Cloth.new()
+  cloth.make(:hang(8))
+  cloth.wait(29)
+  cloth.make(each(Move.hang(0), Move.fold(4), Move.reverse, Move.unfold))
+  cloth.make(:hang(4))
+  cloth.wait(29)
+  expect not cloth.is_green()
+  cloth.wait(1)
+  expect cloth.is_green()
+}
+
+test "a dip between two ticks starts the airing again, for just the strips that went under" {
+  var cloth = Cloth.new()
+  cloth.soak(4)
+  cloth.wait(49)
+  cloth.make(:hang(1))
+  cloth.make(:hang(0))
+  cloth.wait(49)
+  expect cloth.bands() == [0, 0, 0, 0, 1, 1, 1, 0]
+  cloth.wait(1)
+  expect cloth.bands() == [0, 0, 0, 0, 1, 1, 1, 1]
+}
+
+test "the strips that stay under go on soaking while the cloth is moved" {
+  var cloth = Cloth.new()
+  cloth.make(:hang(4))
+  cloth.wait(29)
+  cloth.make(:hang(2))
+  cloth.make(:hang(4))
+  cloth.wait(1)
+  cloth.make(:hang(0))
+  cloth.wait(50)
+  expect cloth.bands() == [0, 0, 0, 0, 0, 0, 1, 1]
+}

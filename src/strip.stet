@@ -27,6 +27,16 @@ pub type Strip {
 
 pub fn Strip.new() -> Strip { Strip {} }
 
+// Returns the strip once a move has left it in the dye or in the air. That ends the other count at
+// once, since a second move may put it back before the next tick.
+pub fn Strip.placed(self, is_in_dye: Bool) -> Strip {
+  claim result.shade == @shade and result.green == @green
+  claim result.soaked == if is_in_dye { @soaked } else { 0 }
+  claim result.aired == if is_in_dye { 0 } else { @aired }
+
+  if is_in_dye { Strip { ..self, aired: 0 } } else { Strip { ..self, soaked: 0 } }
+}
+
 // Returns the strip as it is one tick later.
 pub fn Strip.after_tick(self, is_in_dye: Bool) -> Strip {
   claim result.shade >= @shade

@@ -158,6 +158,20 @@ test "a card follows a strip through its soaking and its airing" {
   expect player.card_line(7) == "h 1 1 ✓" and player.card_line(3) == "d 0 1 too dark"
 }
 
+test "a lift that's quicker than a tick still starts the soaking again" {
+  var player = Player.at_pit()
+  player.press("4")
+  player.wait(2s)
+  player.press(" ")
+  expect player.card_line(7) == "h 1 0 1 dip"
+  player.session.advance(50ms)
+  player.press("4")
+  player.wait(2900ms)
+  expect player.card_line(7) == "h 1 0 soak ■■■■·"
+  player.wait(100ms)
+  expect player.card_line(7) == "h 1 0 lift"
+}
+
 test "a card warns before a forgotten cloth takes up a second shade" {
   var player = Player.at_pit()
   player.press("1")
