@@ -91,7 +91,9 @@ pub fn Afternoon.tick(edit self) {
 
 pub fn Afternoon.make_move(edit self, side: Side, move: Move) {
   claim if fails { identical(self, old self) }
-  claim if old @is_sunset() { fails }
+  claim if succeeds {
+    not old @is_sunset() and old @job(side) is some(job) and job.cloth.after_move(move) is not none
+  }
 
   // In daylight, a move that the cloth allows is made exactly when the pit has room for it.
   claim if not old @is_sunset()

@@ -45,6 +45,21 @@ pub fn Cloth.bands(self) -> Bands {
 
 pub fn Cloth.is_green(self) -> Bool { @strips.any(strip => strip.green > 0) }
 
+// The levels above the crease drop to the bottom, and those below it come up upside down.
+spec fn is_folded_at(now: Folding, before: Folding, flap: Int) -> Bool {
+  every i in 0..strip_count {
+    before.levels[i] == flap + now.levels[i] or before.levels[i] == flap - 1 - now.levels[i]
+  }
+}
+
+spec fn is_upside_down(now: Folding, before: Folding) -> Bool {
+  every i in 0..strip_count { now.levels[i] + before.levels[i] == before.height - 1 }
+}
+
+spec fn is_in_original_order(folding: Folding) -> Bool {
+  every i in 0..strip_count { folding.levels[i] == strip_count - 1 - i }
+}
+
 // Returns the cloth after a move, or none if the bundle is too short for it. The cloth is lifted
 // clear of the dye to fold, reverse or unfold it.
 pub fn Cloth.after_move(self, move: Move) -> Cloth? {
@@ -56,12 +71,34 @@ pub fn Cloth.after_move(self, move: Move) -> Cloth? {
     }
   }
 
-  claim if move is :unfold {
-    result is some(flat)
-      and every i in 0..strip_count { flat.folding.levels[i] == strip_count - 1 - i }
+  // A move is refused only if the bundle is too short for it.
+  claim (result is not none) == match move {
+    :hang(depth) => depth <= @folding.height
+    :fold(flap) => 0 < flap < @folding.height
+    :reverse | :unfold => true
   }
 
-  // Nothing else parts strips that are folded together.
+  claim if result is some(moved) {
+    match move {
+      :hang(depth) => moved.depth == depth and moved.folding == @folding
+      :fold(flap) => moved.depth == 0 and is_folded_at(moved.folding, @folding, flap)
+      :reverse => moved.depth == 0 and is_upside_down(moved.folding, @folding)
+      :unfold => moved.depth == 0 and is_in_original_order(moved.folding)
+    }
+  }
+
+  // A fold joins just the strips that mirror each other across the crease.
+  claim if move is :fold(flap) and result is some(moved) {
+    every i in 0..strip_count {
+      every j in 0..strip_count {
+        (moved.folding.levels[i] == moved.folding.levels[j])
+          == (@folding.levels[i] == @folding.levels[j]
+            or @folding.levels[i] + @folding.levels[j] == 2 * flap - 1)
+      }
+    }
+  }
+
+  // Only unfolding parts strips that are folded together.
   claim if move is not :unfold and result is some(moved) {
     every i in 0..strip_count {
       every j in 0..strip_count {

@@ -8,6 +8,9 @@ pub type Height = Int where 1 <= it <= strip_count
 
 pub type Folding { pub readonly levels: [Level; strip_count], pub readonly height: Height }
   claim every i in 0..strip_count { @levels[i] < @height }
+  // The bundle is just as long as its height says.
+  claim any i in 0..strip_count { @levels[i] == 0 }
+  claim any i in 0..strip_count { @levels[i] == @height - 1 }
   // The cloth is never torn: each strip hangs next to its neighbor, or against it at a crease.
   claim every i in 1..strip_count { -1 <= @levels[i] - @levels[i - 1] <= 1 }
 
