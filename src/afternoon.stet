@@ -2,6 +2,7 @@
 import ./cloth { Bands, Cloth, Move }
 import ./folding { strip_count }
 import ./orders { Order }
+import ./strip { tick_time }
 
 // Five minutes.
 pub const sunset_tick = 3000
@@ -12,6 +13,8 @@ pub const pit_room = 8
 pub type Side = left | right
 
 pub fn Side.other(self) -> Side {
+  claim result != self
+
   if self is :left { :right } else { :left }
 }
 
@@ -32,6 +35,8 @@ pub type Afternoon {
   claim room_taken(@left) + room_taken(@right) <= pit_room
 
 fn room_taken(rope: Job?) -> Int {
+  claim result == (rope?.cloth.strips_in_dye() else 0)
+
   if rope is some(job) { job.cloth.strips_in_dye() } else { 0 }
 }
 
@@ -48,6 +53,11 @@ fn take_up(edit pile: List<Order>) -> Job? {
 }
 
 pub fn Afternoon.job(self, side: Side) -> Job? {
+  claim result == match side {
+    :left => @left
+    :right => @right
+  }
+
   if side is :left { @left } else { @right }
 }
 
@@ -59,7 +69,11 @@ fn Afternoon.set_job(edit self, side: Side, job: Job?) {
 
 pub fn Afternoon.strips_in_dye(self) -> Int { room_taken(@left) + room_taken(@right) }
 
-pub fn Afternoon.is_sunset(self) -> Bool { @ticks == sunset_tick }
+pub fn Afternoon.is_sunset(self) -> Bool {
+  claim result == (tick_time * @ticks >= 5m)
+
+  @ticks == sunset_tick
+}
 
 pub fn Afternoon.earned(self) -> Int { @sales.sum(sale => sale.payment()) }
 
@@ -69,6 +83,18 @@ spec fn is_no_lighter(now: Job?, before: Job?) -> Bool {
   later = now else return false
   later.order == earlier.order
     and every i in 0..strip_count { later.cloth.strips[i].shade >= earlier.cloth.strips[i].shade }
+}
+
+spec fn strips_soaking(rope: Job?) -> Int {
+  claim result <= room_taken(rope)
+
+  job = rope else return 0
+  range_list(0, strip_count).count(i => job.cloth.strips[i].soaked > 0)
+}
+
+// However the room is counted, a ninth strip never takes up dye.
+pub proof fn at_most_eight_soak(day: Afternoon) {
+  claim strips_soaking(day.left) + strips_soaking(day.right) <= 8
 }
 
 pub fn Afternoon.tick(edit self) {
@@ -134,6 +160,11 @@ pub fn Afternoon.hand_over(edit self, side: Side) -> Sale {
 
   // A cloth is refused only while it's green and there's daylight to air it in.
   claim succeeds == (old @job(side) is some(job) and (old @is_sunset() or not job.cloth.is_green()))
+
+  // In daylight, nobody loses a shade by handing a cloth over too soon.
+  claim if succeeds and not @is_sunset() and old @job(side) is some(job) {
+    every i in 0..strip_count { result.dyed[i] == job.cloth.strips[i].shade_when_aired() }
+  }
 
   // The customer gets their own cloth, strip for strip in its original order, and pays once.
   claim if succeeds {

@@ -33,7 +33,14 @@ pub fn Cloth.is_in_dye(self, strip: Int) -> Bool {
   @folding.levels[strip] < @depth
 }
 
-pub fn Cloth.strips_in_dye(self) -> Int { @folding.levels.count(level => level < @depth) }
+pub fn Cloth.strips_in_dye(self) -> Int {
+  // Every layer of a bundle takes up room, and nothing above the surface does.
+  claim result == range_list(0, strip_count).count(i => @folding.levels[i] < @depth)
+  claim (result == 0) == (@depth == 0)
+  claim (result == strip_count) == (@depth == @folding.height)
+
+  @folding.levels.count(level => level < @depth)
+}
 
 pub fn Cloth.bands(self) -> Bands {
   claim every i in 0..strip_count { result[i] == @strips[i].shade }
@@ -43,7 +50,12 @@ pub fn Cloth.bands(self) -> Bands {
   bands
 }
 
-pub fn Cloth.is_green(self) -> Bool { @strips.any(strip => strip.green > 0) }
+pub fn Cloth.is_green(self) -> Bool {
+  // One green strip is enough, in the dye or out of it.
+  claim result == any i in 0..strip_count { @strips[i].green != 0 }
+
+  @strips.any(strip => strip.green > 0)
+}
 
 // The levels above the crease drop to the bottom, and those below it come up upside down.
 spec fn is_folded_at(now: Folding, before: Folding, flap: Int) -> Bool {
