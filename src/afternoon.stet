@@ -33,6 +33,19 @@ pub type Afternoon {
   pub readonly ticks: Int where 0 <= it <= sunset_tick = 0,
 }
   claim room_taken(@left) + room_taken(@right) <= pit_room
+  // No order is lost or doubled, and no sale is taken back.
+  claim every pub method {
+    (old @sales).is_prefix_of(@sales)
+      and every order: Order { copies_of(order, self) == copies_of(order, old self) }
+  }
+
+// How many times an order is in the pile, on a rope or sold.
+pub spec fn copies_of(order: Order, day: Afternoon) -> Int {
+  day.pile.count_of(order)
+    + (if day.left?.order == order { 1 } else { 0 })
+    + (if day.right?.order == order { 1 } else { 0 })
+    + day.sales.count(sale => sale.order == order)
+}
 
 fn room_taken(rope: Job?) -> Int {
   claim result == (rope?.cloth.strips_in_dye() else 0)
@@ -41,6 +54,12 @@ fn room_taken(rope: Job?) -> Int {
 }
 
 pub fn Afternoon.new(take pile: List<Order>) -> Afternoon {
+  claim result.ticks == 0 and result.sales.is_empty()
+  claim every order: Order { copies_of(order, result) == (old pile).count_of(order) }
+  claim every side: Side {
+    if result.job(side) is some(job) { job.cloth == Cloth.new() }
+  }
+
   left = take_up(edit pile)
   right = take_up(edit pile)
   Afternoon { pile, left, right }
@@ -75,7 +94,11 @@ pub fn Afternoon.is_sunset(self) -> Bool {
   @ticks == sunset_tick
 }
 
-pub fn Afternoon.earned(self) -> Int { @sales.sum(sale => sale.payment()) }
+pub fn Afternoon.earned(self) -> Int {
+  claim result == @sales.sum(sale => sale.order.payment(sale.dyed))
+
+  @sales.sum(sale => sale.payment())
+}
 
 // Whether a rope still has the same order, with no strip lighter than it was.
 spec fn is_no_lighter(now: Job?, before: Job?) -> Bool {
@@ -177,7 +200,7 @@ pub fn Afternoon.hand_over(edit self, side: Side) -> Sale {
   // The order leaves the rope, and none is lost from the pile or taken from it twice.
   claim if succeeds {
     if @job(side) is some(next) {
-      [next.order] + @pile == old @pile and next.cloth == Cloth.new()
+      [next.order] + @pile == old @pile and next.cloth == Cloth.new() and not @is_sunset()
     } else {
       @pile == old @pile and (@pile.is_empty() or @is_sunset())
     }

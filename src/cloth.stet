@@ -24,6 +24,9 @@ pub type Cloth {
   }
 
 pub fn Cloth.new() -> Cloth {
+  claim result.depth == 0 and is_in_original_order(result.folding)
+  claim every strip in result.strips { strip.shade == 0 and strip.green == 0 }
+
   Cloth { strips: [Strip.new(); strip_count], folding: Folding.flat(), depth: 0 }
 }
 

@@ -41,6 +41,10 @@ pub fn Order.price(self) -> Int { 10 + 10 * @pattern.grade }
 // How many shades the cloth is from the order, added up over its strips.
 pub fn Order.shades_off(self, dyed: Bands) -> Int {
   claim result >= 0
+  claim result == range_list(0, strip_count).sum(i => {
+    max(dyed[i], @pattern.bands[i]) - min(dyed[i], @pattern.bands[i])
+  })
+
   claim (result == 0) == (dyed == @pattern.bands)
 
   var total = 0
@@ -52,6 +56,9 @@ pub fn Order.payment(self, dyed: Bands) -> Int {
   claim 0 <= result <= @price()
   claim (result == @price()) == (dyed == @pattern.bands)
   claim if dyed == [0; strip_count] { result == 0 }
+
+  // A near miss earns three, two or one fifths of the price, with nothing lost to rounding.
+  claim if dyed != @pattern.bands { 5 * result == @price() * max(4 - @shades_off(dyed), 0) }
 
   @price() * percent_paid(@shades_off(dyed)) / 100
 }

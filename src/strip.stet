@@ -52,6 +52,7 @@ pub fn Strip.after_tick(self, is_in_dye: Bool) -> Strip {
   claim if result.green > @green { is_in_dye and result.soaked >= soak_ticks }
   claim if result.green == 2 and @green < 2 { result.soaked == steep_ticks }
   claim if result.soaked >= soak_ticks { result.green > 0 }
+  claim if result.soaked == steep_ticks { result.green == 2 }
 
   // A break starts either count again.
   claim result.soaked == if is_in_dye { min(@soaked + 1, steep_ticks) } else { 0 }
