@@ -1,6 +1,7 @@
 // The state of the interface, and what each of the player's commands does to it.
-import ./afternoon { Afternoon, Refusal, Sale, Side }
+import ./afternoon { Afternoon, Job, Refusal, Sale, Side }
 import ./cloth { Cloth, Depth, Move }
+import ./folding { strip_count }
 import ./orders { Order }
 
 // How many ticks it takes to let a finished cloth down in front of its customer.
@@ -50,8 +51,41 @@ pub fn App.with_pile(take pile: List<Order>, seed: u32 = 0) -> App {
   App { seed, day: Afternoon.new(pile) }
 }
 
+spec fn App.is_at_pit(self) -> Bool { @mode is :working | :creasing(_) | :asking(_) }
+
+// Whether a sale gives this cloth to this order's customer, with each strip in its original place.
+spec fn is_sale_of(sale: Sale, order: Order, piece: Cloth) -> Bool {
+  sale.order == order and every i in 0..strip_count { sale.dyed[i] == piece.strips[i].shade }
+}
+
 // The afternoon waits while the player reads, or a customer looks at a cloth.
 pub fn App.tick(edit self) {
+  claim if not old @is_at_pit() { @day == old @day }
+  claim if old @mode is :reading | :evening { self == old self }
+  claim if old @mode is :unfolding(sale, ticks) {
+    @mode is :unfolding(shown, later) and shown == sale and later == min(ticks + 1, ticks_to_unfold)
+  }
+
+  // It runs for both cloths at any other time, even over a crease, a question or a hint.
+  claim if old @is_at_pit() and not old @day.is_sunset() { @day.ticks == old @day.ticks + 1 }
+  claim if old @is_at_pit() and not @day.is_sunset() {
+    self == App { ..old self, day: @day } and @day.sales == old @day.sales and every side: Side {
+      if old @day.job(side) is some(job) {
+        @day.job(side) == Job { ..job, cloth: job.cloth.after_tick() }
+      }
+    }
+  }
+
+  // Sunset ends the work, and the first cloth goes to its customer as it is.
+  claim if @day.is_sunset() { not @is_at_pit() }
+  claim if not old @day.is_sunset()
+      and @day.is_sunset()
+      and (old @day.left else old @day.right) is some(job) {
+    @mode is :unfolding(sale, 0)
+      and @day.sales == old @day.sales + [sale]
+      and is_sale_of(sale, job.order, job.cloth.after_tick())
+  }
+
   match @mode {
     :working | :creasing(_) | :asking(_) => {
       @day.tick()

@@ -16,25 +16,31 @@ import ./unfolding
 
 // This runs again after every key or timer, so the state changes only inside a handler.
 pub fn show(edit state: App) {
-  ui.with_size((columns, rows) => {
-    // The afternoon waits while the player can't see it.
-    if columns < stage_columns or rows < stage_rows {
-      if ui.is_pressed(:char('q')) { ui.quit() }
-      return ui.text("Paused. The game needs a terminal of {stage_columns} by {stage_rows}.")
-    }
+  ui.with_size((columns, rows) => show_at_size(edit state, columns, rows))
+}
 
-    ui.intercept_keys(event => {
-      :key(key, :plain) = event else return false
-      state.handle(command_for(key) else return false)
-      if state.has_quit { ui.quit() }
-      true
-    })
+fn show_at_size(edit state: App, columns: Size, rows: Size) {
+  // The afternoon waits while the player can't see it. Otherwise it gets one tick for each beat.
+  claim if columns < 80 or rows < 24 { state == old state } else { ui.every called }
+  claim before ui.every(_, period) { period == 100ms }
+  claim App.tick.calls.size == if ui.every returned true { 1 } else { 0 }
 
-    if ui.every("tick", tick_time) { state.tick() }
-    ui.canvas((edit frame) => {
-      for row in 0..rows { paint.fill(edit frame, 0, row, columns, paint.night) }
-      frame.put_frame((columns - stage_columns) / 2, (rows - stage_rows) / 2, stage(state))
-    })
+  if columns < stage_columns or rows < stage_rows {
+    if ui.is_pressed(:char('q')) { ui.quit() }
+    return ui.text("Paused. The game needs a terminal of {stage_columns} by {stage_rows}.")
+  }
+
+  ui.intercept_keys(event => {
+    :key(key, :plain) = event else return false
+    state.handle(command_for(key) else return false)
+    if state.has_quit { ui.quit() }
+    true
+  })
+
+  if ui.every("tick", tick_time) { state.tick() }
+  ui.canvas((edit frame) => {
+    for row in 0..rows { paint.fill(edit frame, 0, row, columns, paint.night) }
+    frame.put_frame((columns - stage_columns) / 2, (rows - stage_rows) / 2, stage(state))
   })
 }
 

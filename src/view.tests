@@ -290,6 +290,13 @@ test "the instructions pause the afternoon" {
   expect player.screen().contains("4 of 8 strips") and player.state.day.ticks == 10
 }
 
+test "the afternoon runs over a crease, a question or a hint" {
+  var player = Player.at_pit()
+  player.press("4" + right + each("f", "\r", "h"))
+  player.wait(3s)
+  expect player.state.day.ticks == 30 and player.card_line(7) == "h 1 0 lift"
+}
+
 test "it takes a second q to give up an afternoon" {
   var player = Player.at_pit()
   player.press("q")
