@@ -44,6 +44,20 @@ pub type App {
   pub readonly is_hint_shown: Bool = false,
   pub readonly has_quit: Bool = false,
 }
+  claim if @day.is_sunset() { @mode is :unfolding(_, _) | :evening }
+  // The clock runs during a question, but the price that it quotes can't go stale.
+  claim if @mode is :asking(sale) {
+    @day.job(@side) is some(job)
+      and is_sale_of(sale, job.order, job.cloth)
+      and sale.dyed != job.order.pattern.bands
+      and not is_airing(job.cloth)
+  }
+  claim if @mode is :unfolding(sale, _) { @day.sales.last() == sale }
+  claim if @mode is :evening { @day.left is none and @day.right is none }
+
+spec fn is_airing(piece: Cloth) -> Bool {
+  any i in 0..strip_count { piece.strips[i].green > 0 and not piece.is_in_dye(i) }
+}
 
 pub fn App.new(seed: u32) -> App { App.with_pile(orders.deal_pile(seed), seed) }
 
@@ -67,7 +81,7 @@ pub fn App.tick(edit self) {
   }
 
   // It runs for both cloths at any other time, even over a crease, a question or a hint.
-  claim if old @is_at_pit() and not old @day.is_sunset() { @day.ticks == old @day.ticks + 1 }
+  claim if old @is_at_pit() { @day.ticks == old @day.ticks + 1 }
   claim if old @is_at_pit() and not @day.is_sunset() {
     self == App { ..old self, day: @day } and @day.sales == old @day.sales and every side: Side {
       if old @day.job(side) is some(job) {
@@ -76,8 +90,7 @@ pub fn App.tick(edit self) {
     }
   }
 
-  // Sunset ends the work, and the first cloth goes to its customer as it is.
-  claim if @day.is_sunset() { not @is_at_pit() }
+  // At sunset, the first cloth goes to its customer as it is.
   claim if not old @day.is_sunset()
       and @day.is_sunset()
       and (old @day.left else old @day.right) is some(job) {
@@ -89,14 +102,60 @@ pub fn App.tick(edit self) {
   match @mode {
     :working | :creasing(_) | :asking(_) => {
       @day.tick()
-      if @day.is_sunset() { @carry_on() }
+      if @day.is_sunset() { @mode = carry_on(edit @day) }
     }
     :unfolding(sale, ticks) => @mode = :unfolding(sale, min(ticks + 1, ticks_to_unfold))
     :reading | :evening => {}
   }
 }
 
+// Whether the held cloth has been sold and is being shown, with the other left as it was.
+spec fn App.has_sold_held(self, before: App) -> Bool {
+  job = before.day.job(before.side) else return false
+  @mode is :unfolding(sale, 0)
+    and is_sale_of(sale, job.order, job.cloth)
+    and @day.sales == before.day.sales + [sale]
+    and @day.job(before.side.other()) == before.day.job(before.side.other())
+}
+
+// Enter sells an exact cloth, and `y` answers the question about any other.
+spec fn App.should_sell(self, command: Command) -> Bool {
+  job = @day.job(@side) else return false
+  not job.cloth.is_green() and match command {
+    :confirm => @mode is :working and job.cloth.bands() == job.order.pattern.bands
+    :yes => @mode is :asking(_)
+    else => false
+  }
+}
+
+spec fn App.should_ask(self) -> Bool {
+  job = @day.job(@side) else return false
+  @mode is :working | :asking(_)
+    and not job.cloth.is_green()
+    and job.cloth.bands() != job.order.pattern.bands
+}
+
 pub fn App.handle(edit self, command: Command) {
+  spec before = old self
+  spec is_new_day = before.mode is :evening and command is :again
+  spec is_daylight = not before.day.is_sunset()
+
+  claim if is_daylight and not is_new_day {
+    if before.should_sell(command) {
+      @has_sold_held(before)
+    } else {
+      @day.sales == before.day.sales
+    }
+  }
+
+  // In daylight, no key but `y` lets a cloth go for less than its full price.
+  claim if is_daylight and command is not :yes and @day.sales.size > before.day.sales.size {
+    @day.sales.last() is some(sale) and sale.payment() == sale.order.price()
+  }
+
+  // Enter raises the question about a blue cloth that isn't exact, and any other command ends it.
+  claim (@mode is :asking(_)) == (command is :confirm and before.should_ask())
+
   @refusal = none
   @obey(command) catch refusal { @refusal = refusal }
 }
@@ -112,7 +171,11 @@ fn App.obey(edit self, command: Command) {
     :creasing(flap) => @choose_crease(flap, command)
     :asking(_) => @answer(command)
     :unfolding(sale, ticks) => if command is :confirm | :cancel | :quit {
-      if ticks < ticks_to_unfold { @mode = :unfolding(sale, ticks_to_unfold) } else { @carry_on() }
+      if ticks < ticks_to_unfold {
+        @mode = :unfolding(sale, ticks_to_unfold)
+      } else {
+        @mode = carry_on(edit @day)
+      }
     }
     :evening => match command {
       :again => self = App { ..App.new(@seed +% 1), mode: :working }
@@ -123,6 +186,8 @@ fn App.obey(edit self, command: Command) {
 }
 
 fn App.work(edit self, command: Command) {
+  proved require @mode is :working
+
   match command {
     :choose(side) => @side = side
     :switch => @side = @side.other()
@@ -145,16 +210,24 @@ fn App.held_cloth(self) -> Cloth {
   job.cloth
 }
 
-fn App.move(edit self, move: Move) { @day.make_move(@side, move) }
+fn App.move(edit self, move: Move) {
+  proved require @mode is :working | :creasing(_)
+
+  @day.make_move(@side, move)
+}
 
 // The rope stops when the cloth is clear of the dye, or all of it is under.
 fn App.hang_deeper(edit self, levels: Int) {
+  proved require @mode is :working
+
   held = @held_cloth()
   @move(:hang((held.depth + levels).clamp(0, held.folding.height)))
 }
 
 // Lifts the cloth, and offers to fold it in half.
 fn App.start_fold(edit self) {
+  proved require @mode is :working
+
   folds = @held_cloth().folding
   half = folds.height / 2
   if not folds.can_fold(half) { fail Refusal.too_short }
@@ -163,6 +236,8 @@ fn App.start_fold(edit self) {
 }
 
 fn App.choose_crease(edit self, flap: Depth, command: Command) {
+  proved require @mode is :creasing(_)
+
   match command {
     :up => @move_crease(flap + 1)
     :down => @move_crease(flap - 1)
@@ -177,21 +252,29 @@ fn App.choose_crease(edit self, flap: Depth, command: Command) {
 }
 
 fn App.move_crease(edit self, flap: Int) {
+  proved require @mode is :creasing(_)
+
   if @held_cloth().folding.can_fold(flap) { @mode = :creasing(flap) }
 }
 
 fn App.finish_fold(edit self, flap: Depth) {
+  proved require @mode is :creasing(_)
+
   @move(:fold(flap))
   @mode = :working
 }
 
 // A cloth that isn't right takes a different key, so that a stray Enter can't throw an order away.
 fn App.offer_cloth(edit self) {
+  proved require @mode is :working
+
   sale = @day.offer(@side)
   if sale.dyed == sale.order.pattern.bands { @hand_over(@side) } else { @mode = :asking(sale) }
 }
 
 fn App.answer(edit self, command: Command) {
+  proved require @mode is :asking(_)
+
   @mode = :working
   if command is :yes { @hand_over(@side) } else { @work(command) }
 }
@@ -204,15 +287,9 @@ fn App.hand_over(edit self, side: Side) {
 
 // Goes back to the pit if there's work and daylight left. After sunset, the cloths that are still
 // hanging go to their customers one at a time.
-fn App.carry_on(edit self) {
-  side = Side.all.first_where(rope => @day.job(rope) is not none) else {
-    @mode = :evening
-    return
-  }
-
-  @mode = :working
-  @refusal = none
-  if @day.is_sunset() {
-    @hand_over(side) catch _ { panic("a cloth was refused after sunset") }
-  }
+fn carry_on(edit day: Afternoon) -> Mode {
+  side = Side.all.first_where(rope => day.job(rope) is not none) else return :evening
+  if not day.is_sunset() { return :working }
+  sale = day.hand_over(side) catch _ { panic("a cloth was refused after sunset") }
+  :unfolding(sale, 0)
 }

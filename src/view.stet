@@ -45,6 +45,10 @@ fn show_at_size(edit state: App, columns: Size, rows: Size) {
 }
 
 fn command_for(key: Key) -> Command? {
+  // These are the only commands that sell a cloth in daylight.
+  claim (result is some(:confirm)) == (key is :enter)
+  claim (result is some(:yes)) == (key is :char('y' | 'Y'))
+
   match key {
     :left => :choose(:left)
     :right => :choose(:right)

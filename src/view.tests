@@ -5,6 +5,7 @@ import ./patterns { Pattern }
 
 const up = "\x1b[A"
 const down = "\x1b[B"
+const left = "\x1b[D"
 const right = "\x1b[C"
 
 type Player { state: App, session: ui.Session }
@@ -218,6 +219,31 @@ test "a cloth that isn't right goes only after y" {
   player.press("y")
   player.wait(2s)
   expect player.screen().contains("1 too dark") and player.state.day.earned() == 12
+}
+
+test "a y that comes after another key sells nothing" {
+  var player = Player.at_pit()
+  player.press("\r")
+  player.press(each("\x1b", "\t", right, "1", "h", "p\r"))
+  player.press("y")
+  expect player.state.day.sales.is_empty() and player.state.mode is :working
+}
+
+test "a cloth that turns green during the question isn't sold" {
+  var player = Player.at_pit()
+  player.press("4\r")
+  player.wait(3s)
+  player.press("y")
+  expect player.screen().contains("still green") and player.state.day.sales.is_empty()
+}
+
+test "Enter offers the held cloth, even when the other is exact" {
+  var player = Player.at_pit()
+  player.dip(4)
+  player.press(right + "\r")
+  expect player.screen().contains("would earn 0 of 40") and player.state.day.sales.is_empty()
+  player.press(left + "\r")
+  expect player.screen().contains("Wet hem, for Amina") and player.state.day.earned() == 20
 }
 
 test "the cloth is shown in its original order, however it hung" {
