@@ -33,14 +33,16 @@ pub type Afternoon {
   pub readonly ticks: Int where 0 <= it <= sunset_tick = 0,
 }
   claim room_taken(@left) + room_taken(@right) <= pit_room
-  // No order is lost or doubled, and no sale is taken back.
-  claim every pub method {
-    (old @sales).is_prefix_of(@sales)
-      and every order: Order { copies_of(order, self) == copies_of(order, old self) }
-  }
+  claim every pub method { keeps_orders(self, old self) }
+
+// Whether no order has been lost or doubled, and no sale taken back.
+pub spec fn keeps_orders(now: Afternoon, before: Afternoon) -> Bool {
+  before.sales.is_prefix_of(now.sales)
+    and every order: Order { copies_of(order, now) == copies_of(order, before) }
+}
 
 // How many times an order is in the pile, on a rope or sold.
-pub spec fn copies_of(order: Order, day: Afternoon) -> Int {
+spec fn copies_of(order: Order, day: Afternoon) -> Int {
   day.pile.count_of(order)
     + (if day.left?.order == order { 1 } else { 0 })
     + (if day.right?.order == order { 1 } else { 0 })

@@ -1,5 +1,5 @@
 // The state of the interface, and what each of the player's commands does to it.
-import ./afternoon { Afternoon, Job, Refusal, Sale, Side }
+import ./afternoon { Afternoon, Job, Refusal, Sale, Side, keeps_orders }
 import ./cloth { Cloth, Depth, Move }
 import ./folding { strip_count }
 import ./orders { Order }
@@ -74,6 +74,7 @@ spec fn is_sale_of(sale: Sale, order: Order, piece: Cloth) -> Bool {
 
 // The afternoon waits while the player reads, or a customer looks at a cloth.
 pub fn App.tick(edit self) {
+  claim keeps_orders(@day, old @day) and @day.pile == old @day.pile
   claim if not old @is_at_pit() { @day == old @day }
   claim if old @mode is :reading | :evening { self == old self }
   claim if old @mode is :unfolding(sale, ticks) {
@@ -82,12 +83,17 @@ pub fn App.tick(edit self) {
 
   // It runs for both cloths at any other time, even over a crease, a question or a hint.
   claim if old @is_at_pit() { @day.ticks == old @day.ticks + 1 }
-  claim if old @is_at_pit() and not @day.is_sunset() {
-    self == App { ..old self, day: @day } and @day.sales == old @day.sales and every side: Side {
-      if old @day.job(side) is some(job) {
-        @day.job(side) == Job { ..job, cloth: job.cloth.after_tick() }
+  claim if old @is_at_pit() {
+    every side: Side {
+      if @day.job(side) is some(now) {
+        old @day.job(side) is some(job) and now == Job { ..job, cloth: job.cloth.after_tick() }
       }
     }
+  }
+
+  // Until sunset, time alone sells nothing, and leaves the player where they were.
+  claim if old @is_at_pit() and not @day.is_sunset() {
+    self == App { ..old self, day: @day } and @day.sales == old @day.sales
   }
 
   // At sunset, the first cloth goes to its customer as it is.
@@ -135,6 +141,31 @@ spec fn App.should_ask(self) -> Bool {
     and job.cloth.bands() != job.order.pattern.bands
 }
 
+// The move that a command asks of the held cloth.
+spec fn App.move_for(self, command: Command, held: Cloth) -> Move? {
+  if not @is_at_pit() { return none }
+  match (@mode, command) {
+    (:creasing(flap), :fold | :confirm) => :fold(flap)
+    (:creasing(_), :up | :down | :number(0)) => none
+    (:creasing(_), :number(flap)) => :fold(flap)
+    (_, :up) => :hang(max(held.depth - 1, 0))
+    (_, :down) => :hang(min(held.depth + 1, held.folding.height))
+    (_, :number(depth)) => :hang(depth)
+    (_, :fold) if held.folding.height > 1 => :hang(0)
+    (_, :reverse) => :reverse
+    (_, :unfold) => :unfold
+    else => none
+  }
+}
+
+// The held cloth after a command. It moves if it's asked to, is long enough and has room.
+spec fn App.cloth_after(self, command: Command, held: Cloth) -> Cloth {
+  move = @move_for(command, held) else return held
+  moved = held.after_move(move) else return held
+  beside = @day.job(@side.other())?.cloth.strips_in_dye() else 0
+  if moved.strips_in_dye() + beside <= 8 { moved } else { held }
+}
+
 pub fn App.handle(edit self, command: Command) {
   spec before = old self
   spec is_new_day = before.mode is :evening and command is :again
@@ -155,6 +186,66 @@ pub fn App.handle(edit self, command: Command) {
 
   // Enter raises the question about a blue cloth that isn't exact, and any other command ends it.
   claim (@mode is :asking(_)) == (command is :confirm and before.should_ask())
+
+  // Short of a sale, a command makes just the move that it asks for, with just the held cloth.
+  claim if is_daylight and not before.should_sell(command) {
+    every side: Side {
+      if before.day.job(side) is some(job) {
+        @day.job(side) is some(now)
+          and now.order == job.order
+          and now.cloth
+            == if side == before.side { before.cloth_after(command, job.cloth) } else { job.cloth }
+      }
+    }
+  }
+
+  // After sunset, all that's left is to give each cloth to its customer as it is.
+  claim if not is_daylight {
+    every side: Side {
+      if before.day.job(side) is some(job) and @day.job(side) != job {
+        @day.job(side) is none
+          and @mode is :unfolding(sale, 0)
+          and is_sale_of(sale, job.order, job.cloth)
+      }
+    }
+  }
+
+  // No command takes time, and only a new day gives any back.
+  claim @day.ticks == if is_new_day { 0 } else { before.day.ticks }
+  claim is_new_day or keeps_orders(@day, before.day)
+
+  // The player can always pause at the pit, and can't quit from there by one key.
+  claim if before.mode is :reading {
+    @mode == if command is :confirm | :cancel | :pause | :number(0) { :working } else { :reading }
+  } else {
+    (@mode is :reading) == (before.is_at_pit() and command is :pause | :quit)
+  }
+
+  claim if not before.has_quit {
+    @has_quit == (command is :quit and before.mode is :reading | :evening)
+  }
+
+  // Once a customer has seen the whole cloth, Enter moves on to whatever is left.
+  claim if before.mode is :unfolding(_, ticks)
+      and ticks >= ticks_to_unfold
+      and command is :confirm {
+    if before.day.left is none and before.day.right is none {
+      @mode is :evening
+    } else if is_daylight {
+      @mode is :working
+    } else {
+      @day.sales.size == before.day.sales.size + 1
+    }
+  }
+
+  // The player holds the rope that they last chose.
+  claim if before.is_at_pit() and not before.should_sell(command) {
+    @side == match command {
+      :choose(side) => side
+      :switch => before.side.other()
+      else => before.side
+    }
+  }
 
   @refusal = none
   @obey(command) catch refusal { @refusal = refusal }

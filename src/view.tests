@@ -331,6 +331,24 @@ test "it takes a second q to give up an afternoon" {
   expect player.session.has_quit()
 }
 
+test "an empty rope says so, and q quits once the day is done" {
+  var player = Player.at_pit([:wet_hem])
+  player.press(right + each("4", "f", "r", "u", "\r", up, down))
+  expect player.screen().contains("There's no cloth on this rope.")
+  player.press(left + "\ry\r\r")
+  expect player.screen().contains("The pile is done") and not player.session.has_quit()
+  player.press("q")
+  expect player.session.has_quit()
+}
+
+test "a key that means nothing changes nothing" {
+  var player = Player.at_pit()
+  player.press(each("4", "f", "\r", "p"))
+  before = player.state
+  player.press(each("9", "x", "é", "\x7f", "\x19"))
+  expect player.state == before
+}
+
 test "h gives the master's method for the cloth in hand" {
   var player = Player.at_pit()
   player.press("h" + right)
