@@ -6,6 +6,7 @@ import ./orders { Order }
 
 // How many ticks it takes to let a finished cloth down in front of its customer.
 pub const ticks_to_unfold = 16
+pub type UnfoldingTicks = Int where 0 <= it <= ticks_to_unfold
 
 pub type Command =
   | choose(Side)
@@ -29,7 +30,7 @@ pub type Mode =
   | working
   | creasing(flap: Depth)  // choosing how many levels to fold up
   | asking(Sale)           // whether to hand over a cloth that isn't right
-  | unfolding(Sale, ticks: Int)
+  | unfolding(Sale, ticks: UnfoldingTicks)
   | evening
 
 pub type App {
@@ -74,6 +75,7 @@ spec fn is_sale_of(sale: Sale, order: Order, piece: Cloth) -> Bool {
 
 // The afternoon waits while the player reads, or a customer looks at a cloth.
 pub fn App.tick(edit self) {
+  claim never panics
   claim keeps_orders(@day, old @day) and @day.pile == old @day.pile
   claim if not old @is_at_pit() { @day == old @day }
   claim if old @mode is :reading | :evening { self == old self }
@@ -170,6 +172,8 @@ pub fn App.handle(edit self, command: Command) {
   spec before = old self
   spec is_new_day = before.mode is :evening and command is :again
   spec is_daylight = not before.day.is_sunset()
+
+  claim never panics
 
   claim if is_daylight and not is_new_day {
     if before.should_sell(command) {
