@@ -14,6 +14,7 @@
 5. Every order can be dyed exactly, and the whole pile can be finished before sunset.
 6. A customer pays once: the full price for the exact bands, and nothing for undyed cloth.
 7. The pit never holds more than it has room for, and nothing is dyed after sunset.
+8. The shades can be told apart: by color if the terminal has any, and always by number.
 
 ## Other rules
 - A soaking or an airing that's interrupted, however briefly, starts again from nothing. A move
@@ -21,6 +22,8 @@
   has aired, so a second short dip before then is wasted.
 - Time passes in ticks of a tenth of a second, so a soaking or an airing may finish that much early.
 - Shades run from 0 to 5, and orders ask for 4 at most.
+- With 16 colors the shades are white, bright cyan, cyan, bright blue, blue, and blue stippled with
+  black. A strip is then plain green from the end of its soaking to the end of its airing.
 - Folding, reversing and unfolding lift the cloth clear and take no time. Unfolding also turns it
   the right way up.
 - A green cloth can't be handed over before sunset. One that isn't exact needs a `y` as well, which

@@ -1,4 +1,5 @@
 // Draws the card beside each rope: the bands that its customer wants, and how each strip is doing.
+import colors { ColorSupport }
 import extra/tui { Frame }
 import ./afternoon { Job, Side }
 import ./paint { Rgb, ink }
@@ -14,7 +15,7 @@ const idle_paper: Rgb = (46, 32, 30)
 // How long before a strip takes up a second shade its card starts to count down.
 const warning_ticks = 60
 
-pub fn draw(edit frame: Frame, side: Side, rope: Job?, is_held: Bool) {
+pub fn draw(edit frame: Frame, side: Side, rope: Job?, is_held: Bool, palette: ColorSupport) {
   column = if side is :left { 0 } else { paint.stage_columns - width }
   paper = if is_held { held_paper } else { idle_paper }
   for row in 0..height {
@@ -37,10 +38,11 @@ pub fn draw(edit frame: Frame, side: Side, rope: Job?, is_held: Bool) {
   for index, piece in job.cloth.strips {
     row = surface_row + 2 + index
     wanted = order.pattern.bands[index]
+    tint = paint.strip_tint(piece, palette, unshadowed => unshadowed)
     (words, color) = status(piece, wanted)
     frame.put(column + 1, row, paint.strip_letter(index), small_print)
-    paint.swatch(edit frame, column + 3, row, 4, paint.shade_color(wanted), "{wanted}")
-    paint.swatch(edit frame, column + 8, row, 4, paint.strip_color(piece), "{piece.shade}")
+    paint.swatch(edit frame, column + 3, row, 4, paint.shade_tint(wanted, palette), "{wanted}")
+    paint.swatch(edit frame, column + 8, row, 4, tint, "{piece.shade}")
     frame.put(column + 13, row, words, ink(color, on: paper))
   }
 }

@@ -1,4 +1,5 @@
 // Draws the end of the day: every order beside the cloth that was made for it, and the takings.
+import colors { ColorSupport }
 import extra/tui { Frame }
 import ./afternoon { Afternoon }
 import ./cloth { Bands }
@@ -10,7 +11,7 @@ const gallery_row = 7
 const order_width = 8
 const sample_width = 3
 
-pub fn draw(edit frame: Frame, day: Afternoon, seed: u32) {
+pub fn draw(edit frame: Frame, day: Afternoon, seed: u32, palette: ColorSupport) {
   heading = if day.is_sunset() {
     "The sun has set on the pits of Kano"
   } else {
@@ -28,8 +29,8 @@ pub fn draw(edit frame: Frame, day: Afternoon, seed: u32) {
   for place, sale in day.sales {
     column = place * order_width + 1
     is_exact = sale.dyed == sale.order.pattern.bands
-    draw_order(edit frame, column, sale.order)
-    draw_sample(edit frame, column + sample_width, sale.dyed)
+    draw_order(edit frame, column, sale.order, palette)
+    draw_sample(edit frame, column + sample_width, sale.dyed, palette)
     paid = if is_exact { "{sale.payment()} ✓" } else { "{sale.payment()}" }
     frame.put(
       column + 1,
@@ -40,7 +41,7 @@ pub fn draw(edit frame: Frame, day: Afternoon, seed: u32) {
   }
 
   for place, order in day.pile {
-    draw_order(edit frame, (day.sales.size + place) * order_width + 1, order)
+    draw_order(edit frame, (day.sales.size + place) * order_width + 1, order, palette)
   }
 
   worth = day.sales.sum(sale => sale.order.price()) + day.pile.sum(order => order.price())
@@ -58,19 +59,19 @@ pub fn draw(edit frame: Frame, day: Afternoon, seed: u32) {
   )
 }
 
-fn draw_order(edit frame: Frame, column: Int, order: Order) {
+fn draw_order(edit frame: Frame, column: Int, order: Order, palette: ColorSupport) {
   frame.put(column, gallery_row - 1, order.customer.title, ink(paint.cream))
-  draw_sample(edit frame, column, order.pattern.bands)
+  draw_sample(edit frame, column, order.pattern.bands, palette)
 }
 
-fn draw_sample(edit frame: Frame, column: Int, bands: Bands) {
+fn draw_sample(edit frame: Frame, column: Int, bands: Bands, palette: ColorSupport) {
   for index, shade in bands {
     paint.swatch(
       edit frame,
       column,
       gallery_row + index,
       sample_width,
-      paint.shade_color(shade),
+      paint.shade_tint(shade, palette),
       "{shade}",
     )
   }

@@ -1,4 +1,5 @@
 // Draws the page of instructions, which opens the game and is shown again while it's paused.
+import colors { ColorSupport }
 import extra/tui { Frame }
 import ./afternoon { pit_room }
 import ./paint { ink }
@@ -7,10 +8,10 @@ import ./strip { air_ticks, darkest, soak_ticks, steep_ticks, tick_time }
 const margin = 5
 const banner = [0, 1, 2, 3, 4, 5, 5, 4, 3, 2, 1, 0]
 
-pub fn draw(edit frame: Frame) {
+pub fn draw(edit frame: Frame, palette: ColorSupport) {
   for i, shade in banner {
     for row in 1..=3 {
-      paint.swatch(edit frame, 4 + 6 * i, row, 6, paint.shade_color(shade), "")
+      paint.swatch(edit frame, 4 + 6 * i, row, 6, paint.shade_tint(shade, palette), "")
     }
   }
 

@@ -3,6 +3,7 @@ import sockets { FakeSignals }
 import system { FakeEnv, FakeLog, FakeStdin, FakeStdout }
 import unix { FakeTerminal }
 import extra/tui
+import ./looks
 
 with Env = FakeEnv.new(),
   Log = FakeLog.new(),
@@ -12,11 +13,13 @@ with Env = FakeEnv.new(),
   Terminal = FakeTerminal.new()
 
 // Only changes are written, so this replays them up to where the program leaves the screen.
-fn last_screen() -> Text {
+fn last_frame() -> tui.Frame {
   var screen = tui.Pane.new(80, 24, 0)
   _ = screen.push(Stdout.out.cut_bytes("\x1b[?1049l").0)
-  screen.frame(0).text()
+  screen.frame(0)
 }
+
+fn last_screen() -> Text { last_frame().text() }
 
 test "q quits, and the terminal is put back" {
   // If the q were lost, the program would rightly keep running.
@@ -52,4 +55,16 @@ test "--seed chooses the pile" {
   Stdin.after(2s, "qq")
   expect main() == 0
   expect last_screen().contains("Yusuf: First rain") and last_screen().contains("Amina: Wet hem")
+}
+
+test "the banner has six different shades, whatever colors the terminal says it has" {
+  run_as_written()
+  (term, colorterm) = each(("xterm", ""), ("xterm-256color", ""), ("xterm", "truecolor"))
+  Env.vars = Map.of_pairs([("TERM", term), ("COLORTERM", colorterm)])
+  Stdin.after(1s, "q")
+  expect main() == 0
+
+  // True color leaves what the program sent as it is.
+  banner = looks.cells(last_frame(), :true_color)[1]
+  expect looks.gets_clearly_darker(List.filled_by(6, shade => banner[4 + 6 * shade]))
 }

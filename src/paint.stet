@@ -1,4 +1,5 @@
 // The game's colors, and helpers for drawing with them.
+import colors { ColorSupport }
 import extra/tui { Color, Frame, Style }
 import ./strip { Shade, Strip, air_ticks, soak_ticks }
 
@@ -36,15 +37,50 @@ pub fn mix(from: Rgb, to: Rgb, part: Int, whole: Int) -> Rgb {
   )
 }
 
-// A strip turns green as it soaks, and then little by little to its new blue.
-pub fn strip_color(piece: Strip) -> Rgb {
-  dry = shade_color(piece.shade)
-  wet = mix(if piece.green == 2 { steeped_green } else { fresh_green }, dry, piece.shade, 10)
-  if piece.green == 0 {
-    return mix(dry, wet, min(piece.soaked, soak_ticks), soak_ticks)
+// How a piece of cloth is drawn. It's made of blocks, so that it shows without color.
+pub type Tint { color: Color, is_pale: Bool = false, is_half_black: Bool = false }
+
+fn solid(rgb: Rgb) -> Tint {
+  Tint { color: color(rgb), is_pale: 3 * Int(rgb.0) + 6 * Int(rgb.1) + rgb.2 > 1300 }
+}
+
+const bright_green: Color = :numbered(10)
+const bright_blue: Color = :numbered(12)
+const bright_cyan: Color = :numbered(14)
+const bright_white: Color = :numbered(15)
+
+// The nearest of 16 colors is the same blue for three shades, so these are chosen by hand.
+table basic_tint(shade: Shade) -> Tint {
+  0 => Tint { color: bright_white, is_pale: true }
+  1 => Tint { color: bright_cyan, is_pale: true }
+  2 => Tint { color: :cyan, is_pale: true }
+  3 => Tint { color: bright_blue }
+  4 => Tint { color: :blue }
+  5 => Tint { color: :blue, is_half_black: true }
+}
+
+pub fn shade_tint(shade: Shade, palette: ColorSupport) -> Tint {
+  if palette is :ansi16 { basic_tint(shade) } else { solid(shade_color(shade)) }
+}
+
+// A strip turns green as it soaks, and then little by little to its new blue. `shadow` darkens it
+// for where it hangs. With 16 colors nothing is blended, since that would pass for another shade.
+pub fn strip_tint(piece: Strip, palette: ColorSupport, shadow: fn(Rgb) -> Rgb) -> Tint {
+  if palette is :ansi16 {
+    if piece.green == 0 { return basic_tint(piece.shade) }
+    return Tint { color: if piece.green == 2 { :green } else { bright_green }, is_pale: true }
   }
 
-  mix(wet, shade_color(piece.shade_when_aired()), piece.aired, air_ticks)
+  dry = shade_color(piece.shade)
+  green = if piece.green == 2 { steeped_green } else { fresh_green }
+
+  // With 256 colors, green over a dark blue would come out gray.
+  wet = if palette is :true_color { mix(green, dry, piece.shade, 10) } else { green }
+  if piece.green == 0 {
+    return solid(shadow(mix(dry, wet, min(piece.soaked, soak_ticks), soak_ticks)))
+  }
+
+  solid(shadow(mix(wet, shade_color(piece.shade_when_aired()), piece.aired, air_ticks)))
 }
 
 fn color(rgb: Rgb) -> Color { :rgb(rgb.0, rgb.1, rgb.2) }
@@ -57,11 +93,15 @@ pub fn fill(edit frame: Frame, column: Int, row: Int, width: Size, with_color: R
   frame.put(column, row, " ".repeat(width), ink(with_color, on: with_color))
 }
 
-// A piece of cloth with a label in its middle. It's made of blocks, so that it shows without color.
-pub fn swatch(edit frame: Frame, column: Int, row: Int, width: Size, dye: Rgb, label: Str) {
-  is_pale = 3 * Int(dye.0) + 6 * Int(dye.1) + dye.2 > 1300
-  frame.put(column, row, "█".repeat(width), ink(dye, on: dye))
-  frame.put(column + (width - 1) / 2, row, label, ink(if is_pale { night } else { cream }, on: dye))
+// A piece of cloth with a label in its middle.
+pub fn swatch(edit frame: Frame, column: Int, row: Int, width: Size, tint: Tint, label: Str) {
+  (block, behind) = if tint.is_half_black { ("▒", Color.black) } else { ("█", tint.color) }
+  frame.put(column, row, block.repeat(width), Style { color: tint.color, background: behind })
+  lettering = color(if tint.is_pale { night } else { cream })
+  frame.put(column + (width - 1) / 2, row, label, Style {
+    color: lettering,
+    background: tint.color,
+  })
 }
 
 pub fn centered(edit frame: Frame, row: Int, text: Str, style: Style) {

@@ -1,4 +1,5 @@
 // Draws the pit, and the cloths that hang over it.
+import colors { ColorSupport }
 import extra/tui { Frame }
 import ./afternoon { Afternoon, Side, pit_room }
 import ./cloth { Cloth }
@@ -21,8 +22,8 @@ const clay: Rgb = (132, 82, 44)
 const wood: Rgb = (74, 46, 30)
 
 // `sky` has the color behind each row above the ground.
-pub fn draw(edit frame: Frame, day: Afternoon, held: Side, sky: [Rgb]) {
-  draw_pit(edit frame, day)
+pub fn draw(edit frame: Frame, day: Afternoon, held: Side, sky: [Rgb], palette: ColorSupport) {
+  draw_pit(edit frame, day, palette)
   frame.put(pit_column, beam_row, "▄".repeat(pit_width), ink(wood, on: sky[beam_row]))
   for row in beam_row + 1..surface_row {
     frame.put(pit_column, row, "▌", ink(wood, on: sky[row]))
@@ -32,25 +33,27 @@ pub fn draw(edit frame: Frame, day: Afternoon, held: Side, sky: [Rgb]) {
   for side in Side.all {
     job = day.job(side) else continue
     draw_rope(edit frame, side, job.cloth, side == held, sky)
-    draw_cloth(edit frame, side, job.cloth)
+    draw_cloth(edit frame, side, job.cloth, palette)
   }
 
   frame.put(rope_column(held) - 1, beam_row, " ▼ ", ink(paint.gold, on: wood, bold: true))
 }
 
-fn draw_pit(edit frame: Frame, day: Afternoon) {
+fn draw_pit(edit frame: Frame, day: Afternoon, palette: ColorSupport) {
   for row in surface_row..=floor_row + 1 {
     paint.fill(edit frame, pit_column, row, pit_width, clay)
   }
 
+  // The nearest of 16 colors to the dye is cyan, which would hide shade 2 and the depths.
+  liquid = if palette is :ansi16 { paint.night } else { dye }
   for depth in 1..=strip_count {
     row = surface_row + depth - 1
-    paint.fill(edit frame, pit_column + 1, row, pit_width - 2, dye)
+    paint.fill(edit frame, pit_column + 1, row, pit_width - 2, liquid)
     if depth == 1 {
-      frame.put(pit_column + 1, row, ripples(day.ticks), ink(ripple, on: dye))
+      frame.put(pit_column + 1, row, ripples(day.ticks), ink(ripple, on: liquid))
     }
 
-    frame.put(pit_column + pit_width / 2 - 1, row, "{depth}", ink((120, 160, 156), on: dye))
+    frame.put(pit_column + pit_width / 2 - 1, row, "{depth}", ink((120, 160, 156), on: liquid))
   }
 
   room = "{day.strips_in_dye()} of {pit_room} strips in the dye"
@@ -82,20 +85,21 @@ fn draw_rope(edit frame: Frame, side: Side, piece: Cloth, is_held: Bool, sky: [R
 }
 
 // A folded cloth is seen from its edge, as a zigzag of layers side by side.
-fn draw_cloth(edit frame: Frame, side: Side, piece: Cloth) {
+fn draw_cloth(edit frame: Frame, side: Side, piece: Cloth, palette: ColorSupport) {
   layer_count = layer_of(piece.folding, strip_count - 1) + 1
   for index, strip in piece.strips {
     layer = layer_of(piece.folding, index)
     start = layer * cloth_width / layer_count
     end = (layer + 1) * cloth_width / layer_count
 
-    var color = paint.strip_color(strip)
-    if layer % 2 == 1 { color = mix(color, paint.night, 1, 12) }
-    if piece.is_in_dye(index) { color = mix(color, dye, 1, 3) }
+    tint = paint.strip_tint(strip, palette, color => {
+      layered = if layer % 2 == 1 { mix(color, paint.night, 1, 12) } else { color }
+      if piece.is_in_dye(index) { mix(layered, dye, 1, 3) } else { layered }
+    })
 
     row = level_row(piece, piece.folding.levels[index])
     label = paint.strip_letter(index)
-    paint.swatch(edit frame, cloth_column(side) + start, row, end - start, color, label)
+    paint.swatch(edit frame, cloth_column(side) + start, row, end - start, tint, label)
   }
 }
 
@@ -104,7 +108,12 @@ fn draw_cloth(edit frame: Frame, side: Side, piece: Cloth) {
 pub fn draw_crease(edit frame: Frame, side: Side, piece: Cloth, flap: Int, sky: [Rgb]) {
   for levels in 1..piece.folding.height {
     row = level_row(piece, levels - 1)
-    style = if levels == flap { ink(paint.gold, bold: true) } else { ink(wood, on: sky[row]) }
+    style = if levels == flap {
+      ink(paint.gold, bold: true)
+    } else {
+      ink(paint.night, on: sky[row])
+    }
+
     frame.put(
       cloth_column(side) - 2,
       row,

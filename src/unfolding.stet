@@ -1,4 +1,5 @@
 // Draws a finished cloth as it's let down beside the bands that its customer wanted.
+import colors { ColorSupport }
 import extra/tui { Frame }
 import ./afternoon { Sale }
 import ./app { ticks_to_unfold }
@@ -14,7 +15,7 @@ const dyed_column = 41
 
 const cloth_rows = strip_count * rows_per_strip
 
-pub fn draw(edit frame: Frame, sale: Sale, ticks: Int, is_sunset: Bool) {
+pub fn draw(edit frame: Frame, sale: Sale, ticks: Int, is_sunset: Bool, palette: ColorSupport) {
   order = sale.order
   heading = "{order.pattern.title}, for {order.customer.title}"
   if is_sunset {
@@ -31,9 +32,9 @@ pub fn draw(edit frame: Frame, sale: Sale, ticks: Int, is_sunset: Bool) {
     (wanted, dyed) = (order.pattern.bands[index], sale.dyed[index])
     is_labeled = down % rows_per_strip == 0
     row = top_row + down
-    draw_band(edit frame, wanted_column, row, wanted, is_labeled)
+    draw_band(edit frame, wanted_column, row, wanted, is_labeled, palette)
     if down < rows_let_down {
-      draw_band(edit frame, dyed_column, row, dyed, is_labeled)
+      draw_band(edit frame, dyed_column, row, dyed, is_labeled, palette)
       if is_labeled { draw_remark(edit frame, row, dyed - wanted) }
     } else if down == rows_let_down {
       frame.put(dyed_column - 1, row, "≡".repeat(cloth_width + 2), ink(paint.shade_color(dyed)))
@@ -47,9 +48,16 @@ pub fn draw(edit frame: Frame, sale: Sale, ticks: Int, is_sunset: Bool) {
   }
 }
 
-fn draw_band(edit frame: Frame, column: Int, row: Int, shade: Shade, is_labeled: Bool) {
+fn draw_band(
+  edit frame: Frame,
+  column: Int,
+  row: Int,
+  shade: Shade,
+  is_labeled: Bool,
+  palette: ColorSupport,
+) {
   label = if is_labeled { "{shade}" } else { "" }
-  paint.swatch(edit frame, column, row, cloth_width, paint.shade_color(shade), label)
+  paint.swatch(edit frame, column, row, cloth_width, paint.shade_tint(shade, palette), label)
 }
 
 fn draw_remark(edit frame: Frame, row: Int, excess: Int) {

@@ -1,4 +1,5 @@
 // What the screen shows, and what each key does.
+import colors { ColorSupport }
 import extra/term_ui as ui
 import extra/tui { Frame, Key }
 import ./afternoon { Afternoon, Refusal, Side }
@@ -15,11 +16,11 @@ import ./strip { tick_time }
 import ./unfolding
 
 // This runs again after every key or timer, so the state changes only inside a handler.
-pub fn show(edit state: App) {
-  ui.with_size((columns, rows) => show_at_size(edit state, columns, rows))
+pub fn show(edit state: App, palette: ColorSupport) {
+  ui.with_size((columns, rows) => show_at_size(edit state, columns, rows, palette))
 }
 
-fn show_at_size(edit state: App, columns: Size, rows: Size) {
+fn show_at_size(edit state: App, columns: Size, rows: Size, palette: ColorSupport) {
   // The afternoon waits while the player can't see it. Otherwise it gets one tick for each beat.
   claim if columns < 80 or rows < 24 { state == old state } else { ui.every called }
   claim before ui.every(_, period) { period == 100ms }
@@ -40,7 +41,7 @@ fn show_at_size(edit state: App, columns: Size, rows: Size) {
   if ui.every("tick", tick_time) { state.tick() }
   ui.canvas((edit frame) => {
     for row in 0..rows { paint.fill(edit frame, 0, row, columns, paint.night) }
-    frame.put_frame((columns - stage_columns) / 2, (rows - stage_rows) / 2, stage(state))
+    frame.put_frame((columns - stage_columns) / 2, (rows - stage_rows) / 2, stage(state, palette))
   })
 }
 
@@ -77,14 +78,15 @@ fn command_for_char(char: Char) -> Command? {
   }
 }
 
-fn stage(state: App) -> Frame {
+fn stage(state: App, palette: ColorSupport) -> Frame {
   var frame = Frame.new((stage_columns, stage_rows))
   for row in 0..stage_rows { paint.fill(edit frame, 0, row, stage_columns, paint.night) }
   match state.mode {
-    :reading => lesson.draw(edit frame)
-    :working | :creasing(_) | :asking(_) => draw_yard(edit frame, state)
-    :unfolding(sale, ticks) => unfolding.draw(edit frame, sale, ticks, state.day.is_sunset())
-    :evening => evening.draw(edit frame, state.day, state.seed)
+    :reading => lesson.draw(edit frame, palette)
+    :working | :creasing(_) | :asking(_) => draw_yard(edit frame, state, palette)
+    :unfolding(sale, ticks) =>
+      unfolding.draw(edit frame, sale, ticks, state.day.is_sunset(), palette)
+    :evening => evening.draw(edit frame, state.day, state.seed, palette)
   }
 
   keys = keys_for(state.mode)
@@ -92,13 +94,13 @@ fn stage(state: App) -> Frame {
   frame
 }
 
-fn draw_yard(edit frame: Frame, state: App) {
+fn draw_yard(edit frame: Frame, state: App, palette: ColorSupport) {
   backdrop = sky.colors(state.day.ticks)
   sky.draw(edit frame, state.day.ticks, backdrop)
   draw_header(edit frame, state.day)
-  pit.draw(edit frame, state.day, state.side, backdrop)
+  pit.draw(edit frame, state.day, state.side, backdrop, palette)
   for side in Side.all {
-    cards.draw(edit frame, side, state.day.job(side), side == state.side)
+    cards.draw(edit frame, side, state.day.job(side), side == state.side, palette)
   }
 
   if state.mode is :creasing(flap) and state.day.job(state.side) is some(job) {

@@ -1,5 +1,6 @@
 // A Session runs the view with no terminal.
 import ./cloth { Move }
+import ./looks { Cell, gets_clearly_darker, on_xterm }
 import ./orders { Order }
 import ./patterns { Pattern }
 
@@ -8,7 +9,7 @@ const down = "\x1b[B"
 const left = "\x1b[D"
 const right = "\x1b[C"
 
-type Player { state: App, session: ui.Session }
+type Player { state: App, session: ui.Session, palette: ColorSupport = :true_color }
 
 fn Player.at_pit(wanted: [Pattern] = [:wet_hem, :river, :sash]) -> Player {
   Player.with_pile(wanted.map(pattern => Order { customer: :amina, pattern }))
@@ -20,9 +21,11 @@ fn Player.with_pile(pile: List<Order>) -> Player {
   player
 }
 
-fn Player.screen(edit self) -> Text {
-  @session.render((edit provider) => with ui.View = edit provider { show(edit @state) }).text()
+fn Player.frame(edit self) -> Frame {
+  @session.render((edit provider) => with ui.View = edit provider { show(edit @state, @palette) })
 }
+
+fn Player.screen(edit self) -> Text { @frame().text() }
 
 fn Player.press(edit self, keys: Str) {
   @session.send_keys(keys)
@@ -412,6 +415,87 @@ test "no play breaks the screen, or shows a customer a lighter cloth" (
       [bands] = found else { panic("the order was lost or doubled") }
 
       for i, shade in job.cloth.bands() { expect bands[i] >= shade }
+    }
+  }
+}
+
+fn Player.cells(edit self) -> List<List<Cell>> { looks.cells(@frame(), @palette) }
+
+const palettes: List<ColorSupport> = [:true_color, :ansi256, :ansi16]
+const shades: List<Int> = [0, 1, 2, 3, 4, 5]
+
+// The left cloth has shades 0 to 5 on its strips c to h.
+fn Player.with_every_shade(palette: ColorSupport) -> Player {
+  var player = Player { ..Player.at_pit([:dala_hill]), palette }
+  for depth in 1..=5 { player.dip(depth) }
+  player
+}
+
+test "the shades can be told apart on the banner, a card, the unfolded cloth and the takings" {
+  var player = Player.with_every_shade(each(palettes))
+  player.press("p")
+  banner = player.cells()
+  expect gets_clearly_darker(shades.map(shade => banner[1][4 + 6 * shade]))
+  expect banner[1][34].stands_out_from(banner[1][0])
+
+  // A shade looks the same wherever it's compared. Dala hill wants 0 to 4 on its strips a to e.
+  player.press("\r")
+  card = player.cells()
+  player.press("\ry\r")
+  unfolded = player.cells()
+  player.press("\r")
+  takings = player.cells()
+  for shade in shades {
+    sample = banner[1][4 + 6 * shade]
+    expect [card[15 + shade][8], unfolded[8 + 2 * shade][41], takings[9 + shade][4]] == [sample; 3]
+    if shade == 5 { continue }
+    expect [card[13 + shade][3], unfolded[4 + 2 * shade][16], takings[7 + shade][1]] == [sample; 3]
+  }
+}
+
+test "the shades can be told apart on the rope, in the dye and in a back layer" {
+  var player = Player.with_every_shade(each(palettes))
+
+  // The keys, where strip c is then drawn, and whether d is below it or above.
+  (keys, row, column, step) =
+    each(("", 5, 26, 1), ("8", 13, 26, 1), ("f7", 9, 32, -1), ("f77", 16, 32, -1))
+  player.press(keys)
+  cells = player.cells()
+  expect gets_clearly_darker(shades.map(shade => cells[row + step * shade][column]))
+  expect shades[..5].all(shade => cells[row + step * shade][column].stands_out_from(cells[row][24]))
+}
+
+test "a soaked strip of any shade looks green" {
+  var player = Player.with_every_shade(each(palettes))
+  player.press("8")
+  player.skip(each(3s, 15s))
+  player.press(" ")
+  cells = player.cells()
+  for shade in shades {
+    for cell in [cells[5 + shade][26], cells[15 + shade][8]] {
+      (red, green, blue) = on_xterm(cell.style.color)
+      expect green > red and green >= blue
+    }
+  }
+}
+
+test "with no color, a card gives each shade as a number" {
+  var player = Player.with_every_shade(:no_color)
+  cells = player.cells()
+  expect shades.all(shade => cells[15 + shade][9].char.to_digit(10) == shade)
+}
+
+test "no letter or number is lost in its background" {
+  var player = Player.with_every_shade(each(palettes))
+  player.skip(each(0s, 200s, 250s))
+  for keys in ["p", "\rh4", "f", "\t", "\t\r", "y\r", "\r"] {
+    player.press(keys)
+    for row in player.cells() {
+      lost = row.filter(cell => {
+        cell.char is '!'..='}' and not Cell { ..cell, char: '█' }.stands_out_from(cell)
+      })
+
+      expect lost == []
     }
   }
 }
