@@ -52,20 +52,26 @@ fn Player.dip(edit self, depth: Int) {
   @skip(5s)
 }
 
-// One strip's line on the left card, without the blocks that it's drawn in.
-fn Player.card_line(edit self, index: Int) -> Text {
+fn Player.card_line(edit self, index: Int) -> Text { card_line(@screen(), :left, index) }
+
+// One strip's line on a card, without the blocks that it's drawn in.
+fn card_line(screen: Str, side: Side, index: Int) -> Text {
+  start = if side is :left { 0 } else { 57 }
   var line = ""
-  for char in @screen().lines()[13 + index].char_list()[..23] {
+  for char in screen.lines()[13 + index].char_list()[start..].first_items(23) {
     if char != '█' { line.push_char(char) }
   }
 
   line.trim()
 }
 
-// The letters of the strips on one row of the pit's left half.
-fn Player.letters_on(edit self, row: Int) -> Text {
+fn Player.letters_on(edit self, row: Int) -> Text { letters_on(@screen(), :left, row) }
+
+// The letters of the strips on one row of one half of the pit.
+fn letters_on(screen: Str, side: Side, row: Int) -> Text {
+  start = if side is :left { 24 } else { 40 }
   var letters = ""
-  for char in @screen().lines()[row].char_list()[24..39] {
+  for char in screen.lines()[row].char_list()[start..start + 15] {
     if char is 'a'..='h' { letters.push_char(char) }
   }
 
@@ -416,6 +422,40 @@ test "no play breaks the screen, or shows a customer a lighter cloth" (
 
       for i, shade in job.cloth.bands() { expect bands[i] >= shade }
     }
+  }
+}
+
+// Each is a move on one rope, and then some ticks. Eleven of them are over before sunset.
+type Turns = List<(Side, Move, u8)> where it.size <= 11
+
+test "the screen shows both cloths as they are, however they're folded" (turns: Turns) {
+  var player = Player.at_pit([:durbar, :night_market])
+  for (held, move, ticks) in turns {
+    player.press(if held is :left { left } else { right })
+    player.press(match move {
+      :hang(depth) => "{depth}"
+      :fold(flap) => "f{flap}"
+      :reverse => "r"
+      :unfold => "u"
+    })
+
+    player.skip(100ms * ticks)
+    screen = player.screen()
+    var below_surface = 0
+    for side in Side.all {
+      job = player.state.day.job(side) else panic("the cloth left its rope")
+      rows = List.filled_by(19, row => letters_on(screen, side, row))
+      expect rows[1..].join("").size == 8
+      below_surface += rows[11..].join("").size
+      for i, piece in job.cloth.strips {
+        letter = "abcdefgh"[i..i + 1]
+        expect rows[10 + job.cloth.depth - job.cloth.folding.levels[i]].contains(letter)
+        expect card_line(screen, side, i)
+          .starts_with("{letter} {job.order.pattern.bands[i]} {piece.shade}")
+      }
+    }
+
+    expect screen.contains("{below_surface} of 8 strips in the dye")
   }
 }
 
