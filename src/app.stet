@@ -57,7 +57,9 @@ pub type App {
   claim if @mode is :evening { @day.left is none and @day.right is none }
 
 spec fn is_airing(piece: Cloth) -> Bool {
-  any i in 0..strip_count { piece.strips[i].green > 0 and not piece.is_in_dye(i) }
+  any i in 0..strip_count {
+    piece.strips[i].green > 0 and piece.folding.levels[i] >= piece.depth
+  }
 }
 
 pub fn App.new(seed: u32) -> App { App.with_pile(orders.deal_pile(seed), seed) }

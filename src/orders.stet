@@ -36,7 +36,11 @@ pub fn deal_pile(seed: Int) -> List<Order> {
 }
 
 // In cowries.
-pub fn Order.price(self) -> Int { 10 + 10 * @pattern.grade }
+pub fn Order.price(self) -> Int {
+  claim result == [20, 30, 40, 50, 60][@pattern.grade - 1]
+
+  10 + 10 * @pattern.grade
+}
 
 // How many shades the cloth is from the order, added up over its strips.
 pub fn Order.shades_off(self, dyed: Bands) -> Int {
