@@ -27,9 +27,10 @@
 - Folding, reversing and unfolding lift the cloth clear and take no time. Unfolding also turns it
   the right way up.
 - A green cloth can't be handed over before sunset. One that isn't exact needs a `y` as well, which
-  is also the way to give up on an order.
+  is also the way to give up on an order. Any other command but Enter withdraws the question.
 - At sunset, the cloths on the ropes go to their customers as they are, and green counts for nothing.
 - The afternoon waits on the instructions, while a customer looks at a cloth, and while the terminal
   is too small. It runs while the player chooses a crease or reads a hint, and hints are free.
+- While the terminal is too small, `q` quits at once and the game's other keys do nothing.
 - A pile has two patterns from each of five grades, easiest first, at 20 to 60 cowries.
 - Another afternoon, by `n`, uses the next pile number. Nothing is saved between runs.

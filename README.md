@@ -35,19 +35,49 @@ An exact cloth earns its full price. One that's 1, 2 or 3 shades off in all earn
 and anything worse earns nothing. Every pile is worth 400 cowries.
 
 ## What's proved
-- A strip darkens only when it finishes an airing after a finished soaking of its own. No other
-  strip affects it, on its own cloth or the other one.
+**Dyeing**
+- Every cloth starts white. A strip darkens when, and only when, it finishes an airing after a
+  finished soaking of its own, until it's as dark as it can be. No other strip affects it.
+- A soaking or an airing that's interrupted starts again from nothing, however short the break.
 - No strip ever gets lighter, and folding, reversing or lowering a cloth changes no strip's shade.
+
+**Handling**
+- A cloth hangs at the depth that's asked for, folds at the crease that's asked for, and turns right
+  over when it's reversed. Folding, reversing and unfolding lift it clear of the dye.
 - A fold brings together just the strips that mirror each other across the crease. They then hang at
-  the same depth until the cloth is unfolded.
-- Unfolding restores the original order, and a customer gets their own cloth in that order.
-- Handing a cloth over records one sale, and takes its order off the rope. It earns the full price
-  only if it's exact, never more, and nothing if it's undyed.
-- The pit never holds more than eight strips, and no cloth is moved or dyed after sunset.
+  the same depth until the cloth is unfolded, which restores the original order.
+- A command makes just its own move, with just the held cloth. In daylight, that's refused only if
+  the bundle is too short for it or the pit has no room.
+- The pit never holds more than eight strips, counting every layer.
+
+**Selling**
+- In daylight, only the held cloth is sold, and never while any strip is green. Enter sells an exact
+  one. For any other it asks, and the cloth goes only if the next command is `y`, for the sale that
+  was offered.
+- A customer gets their own cloth in its original order. No order is lost or sold twice.
+- An exact cloth earns its full price, a near miss 60%, 40% or 20% of it, and anything worse or
+  undyed earns nothing. The takings are the sum of those payments.
+
+**Time**
+- The afternoon waits on the instructions, while a customer looks at a cloth, and while the terminal
+  is too small. At the pit it runs for both cloths, one tick for each beat of a 100 ms timer. Commands
+  take no time.
+- The sun sets after five minutes of ticks. No cloth is moved or dyed after that, and those on the
+  ropes go to their customers as they are.
+
+No command or tick can panic. The proofs stop at the game's state: they take the keys, the timer and
+the terminal's size as the terminal library reports them, and say nothing about what's drawn.
 
 ## What's only tested
 - Every pattern can be dyed exactly, and the slowest pile can be finished before sunset.
-- What a near miss earns, how the pile is dealt, and adding up the takings.
-- The keys, the drawing and the real clock, including that the screen shows the cloth as it is.
+- That soaking, airing and steeping take 3, 5 and 15 seconds.
+- How the pile is dealt, how `n` starts another afternoon, the hints, and which crease `f` and the
+  arrows offer.
+- Which key gives which command, apart from Enter and `y`.
+- The drawing, including that the screen shows both cloths as they are.
+- That the six shades look different and get darker, and that soaked cloth looks green, in true
+  color, 256 colors and 16. The tests use xterm's usual colors, and a theme may change those.
+- Taking over the terminal and putting it back, and the real clock.
 
-Arithmetic and indexes that the compiler couldn't prove safe are checked as the game runs.
+## What's checked as it runs
+Some arithmetic and indexes in the drawing aren't proved safe, and are checked as the game runs.
