@@ -119,13 +119,12 @@ pub fn App.tick(edit self) {
   }
 }
 
-// Whether the held cloth has been sold and is being shown, with the other left as it was.
+// Whether the held cloth has been sold and is being shown.
 spec fn App.has_sold_held(self, before: App) -> Bool {
   job = before.day.job(before.side) else return false
   @mode is :unfolding(sale, 0)
     and is_sale_of(sale, job.order, job.cloth)
     and @day.sales == before.day.sales + [sale]
-    and @day.job(before.side.other()) == before.day.job(before.side.other())
 }
 
 // Enter sells an exact cloth, and `y` answers the question about any other.
@@ -194,15 +193,14 @@ pub fn App.handle(edit self, command: Command) {
   claim (@mode is :asking(_)) == (command is :confirm and before.should_ask())
 
   // Short of a sale, a command makes just the move that it asks for, with just the held cloth.
-  claim if is_daylight and not before.should_sell(command) {
-    every side: Side {
-      if before.day.job(side) is some(job) {
-        @day.job(side) is some(now)
-          and now.order == job.order
-          and now.cloth
-            == if side == before.side { before.cloth_after(command, job.cloth) } else { job.cloth }
-      }
-    }
+  claim if is_daylight
+      and not before.should_sell(command)
+      and before.day.job(before.side) is some(job) {
+    @day.job(before.side) == Job { ..job, cloth: before.cloth_after(command, job.cloth) }
+  }
+
+  claim if is_daylight and not is_new_day {
+    @day.job(before.side.other()) == before.day.job(before.side.other())
   }
 
   // After sunset, all that's left is to give each cloth to its customer as it is.
