@@ -340,6 +340,17 @@ test "it takes a second q to give up an afternoon" {
   expect player.session.has_quit()
 }
 
+test "q pauses and then quits while a customer looks at a cloth" {
+  var player = Player.at_pit()
+  player.press("4" + right + "\ry")
+  player.wait(each(0s, 2s))
+  player.press("q")
+  player.wait(3s)
+  expect player.state.day.ticks == 0 and not player.session.has_quit()
+  player.press("q")
+  expect player.session.has_quit()
+}
+
 test "an empty rope says so, and q quits once the day is done" {
   var player = Player.at_pit([:wet_hem])
   player.press(right + each("4", "f", "r", "u", "\r", up, down))
