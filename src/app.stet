@@ -229,6 +229,11 @@ pub fn App.handle(edit self, command: Command) {
     @has_quit == (command is :quit and before.mode is :reading | :evening)
   }
 
+  // From any screen, quitting or pausing leads to one where the sun waits and one more `q` quits.
+  claim if command is :quit or (command is :pause and before.mode is not :reading) {
+    @mode is :reading | :evening
+  }
+
   // Once a customer has seen the whole cloth, Enter moves on to whatever is left.
   claim if before.mode is :unfolding(_, ticks)
       and ticks >= ticks_to_unfold
