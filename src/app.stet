@@ -26,7 +26,7 @@ pub type Command =
   | quit
 
 pub type Mode =
-  | reading  // the instructions, before the game or while it's paused
+  | reading(waiting: Sale?)  // the instructions, perhaps while a customer waits
   | working
   | creasing(flap: Depth)  // choosing how many levels to fold up
   | asking(Sale)           // whether to hand over a cloth that isn't right
@@ -37,7 +37,7 @@ pub type App {
   // The number that the pile was dealt from.
   pub readonly seed: u32,
   pub readonly day: Afternoon,
-  pub readonly mode: Mode = :reading,
+  pub readonly mode: Mode = :reading(none),
   // The rope that the player is holding.
   pub readonly side: Side = :left,
   // Why the last command was refused.
@@ -45,7 +45,7 @@ pub type App {
   pub readonly is_hint_shown: Bool = false,
   pub readonly has_quit: Bool = false,
 }
-  claim if @day.is_sunset() { @mode is :unfolding(_, _) | :evening }
+  claim if @day.is_sunset() { @mode is :unfolding(_, _) | :reading(some(_)) | :evening }
   // The clock runs during a question, but the price that it quotes can't go stale.
   claim if @mode is :asking(sale) {
     @day.job(@side) is some(job)
@@ -53,7 +53,7 @@ pub type App {
       and sale.dyed != job.order.pattern.bands
       and not is_airing(job.cloth)
   }
-  claim if @mode is :unfolding(sale, _) { @day.sales.last() == sale }
+  claim if @mode is :unfolding(sale, _) | :reading(some(sale)) { @day.sales.last() == sale }
   claim if @mode is :evening { @day.left is none and @day.right is none }
 
 spec fn is_airing(piece: Cloth) -> Bool {
@@ -80,7 +80,7 @@ pub fn App.tick(edit self) {
   claim never panics
   claim keeps_orders(@day, old @day) and @day.pile == old @day.pile
   claim if not old @is_at_pit() { @day == old @day }
-  claim if old @mode is :reading | :evening { self == old self }
+  claim if old @mode is :reading(_) | :evening { self == old self }
   claim if old @mode is :unfolding(sale, ticks) {
     @mode is :unfolding(shown, later) and shown == sale and later == min(ticks + 1, ticks_to_unfold)
   }
@@ -115,7 +115,7 @@ pub fn App.tick(edit self) {
       if @day.is_sunset() { @mode = carry_on(edit @day) }
     }
     :unfolding(sale, ticks) => @mode = :unfolding(sale, min(ticks + 1, ticks_to_unfold))
-    :reading | :evening => {}
+    :reading(_) | :evening => {}
   }
 }
 
@@ -218,20 +218,26 @@ pub fn App.handle(edit self, command: Command) {
   claim @day.ticks == if is_new_day { 0 } else { before.day.ticks }
   claim is_new_day or keeps_orders(@day, before.day)
 
-  // The player can always pause at the pit, and can't quit from there by one key.
-  claim if before.mode is :reading {
-    @mode == if command is :confirm | :cancel | :pause | :number(0) { :working } else { :reading }
+  // The player can pause until the evening, and comes back to the pit or to the same customer.
+  claim if before.mode is :reading(waiting) {
+    @mode
+      == if command is :confirm | :cancel | :pause | :number(0) {
+        if waiting is some(sale) { :unfolding(sale, 0) } else { :working }
+      } else {
+        before.mode
+      }
   } else {
-    (@mode is :reading) == (before.is_at_pit() and command is :pause | :quit)
+    (@mode is :reading(_)) == (before.mode is not :evening and command is :pause | :quit)
+      and if @mode is :reading(waiting) { (waiting is none) == before.is_at_pit() }
   }
 
   claim if not before.has_quit {
-    @has_quit == (command is :quit and before.mode is :reading | :evening)
+    @has_quit == (command is :quit and before.mode is :reading(_) | :evening)
   }
 
   // From any screen, quitting or pausing leads to one where the sun waits and one more `q` quits.
-  claim if command is :quit or (command is :pause and before.mode is not :reading) {
-    @mode is :reading | :evening
+  claim if command is :quit or (command is :pause and before.mode is not :reading(_)) {
+    @mode is :reading(_) | :evening
   }
 
   // Once a customer has seen the whole cloth, Enter moves on to whatever is left.
@@ -262,20 +268,23 @@ pub fn App.handle(edit self, command: Command) {
 
 fn App.obey(edit self, command: Command) {
   match @mode {
-    :reading => match command {
-      :confirm | :cancel | :pause | :number(0) => @mode = :working
+    :reading(waiting) => match command {
+      :confirm | :cancel | :pause | :number(0) => @mode = if waiting is some(sale) {
+        :unfolding(sale, 0)
+      } else {
+        :working
+      }
       :quit => @has_quit = true
       else => {}
     }
     :working => @work(command)
     :creasing(flap) => @choose_crease(flap, command)
     :asking(_) => @answer(command)
-    :unfolding(sale, ticks) => if command is :confirm | :cancel | :quit {
-      if ticks < ticks_to_unfold {
-        @mode = :unfolding(sale, ticks_to_unfold)
-      } else {
-        @mode = carry_on(edit @day)
-      }
+    :unfolding(sale, ticks) => match command {
+      :confirm | :cancel if ticks < ticks_to_unfold => @mode = :unfolding(sale, ticks_to_unfold)
+      :confirm | :cancel => @mode = carry_on(edit @day)
+      :pause | :quit => @mode = :reading(sale)
+      else => {}
     }
     :evening => match command {
       :again => self = App { ..App.new(@seed +% 1), mode: :working }
@@ -300,7 +309,7 @@ fn App.work(edit self, command: Command) {
     :confirm => @offer_cloth()
     :hint => @is_hint_shown = not @is_hint_shown
     // The key for quitting is next to the digits, so it only pauses at first.
-    :pause | :quit => @mode = :reading
+    :pause | :quit => @mode = :reading(none)
     :yes | :again | :cancel => {}
   }
 }

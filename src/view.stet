@@ -82,7 +82,7 @@ fn stage(state: App, palette: ColorSupport) -> Frame {
   var frame = Frame.new((stage_columns, stage_rows))
   for row in 0..stage_rows { paint.fill(edit frame, 0, row, stage_columns, paint.night) }
   match state.mode {
-    :reading => lesson.draw(edit frame, palette)
+    :reading(_) => lesson.draw(edit frame, palette)
     :working | :creasing(_) | :asking(_) => draw_yard(edit frame, state, palette)
     :unfolding(sale, ticks) =>
       unfolding.draw(edit frame, sale, ticks, state.day.is_sunset(), palette)
@@ -144,7 +144,8 @@ fn draw_header(edit frame: Frame, day: Afternoon) {
 
 fn keys_for(mode: Mode) -> List<Text> {
   match mode {
-    :reading => ["[Enter] go to the pit  [q] quit", "The sun waits while you read."]
+    :reading(none) => ["[Enter] go to the pit  [q] quit", "The sun waits while you read."]
+    :reading(some(_)) => ["[Enter] go back  [q] quit", "Your customer waits while you read."]
     :working => [
       "[←→] rope  [↑↓ 1-8] dip  [Space] lift  [f] fold  [r] reverse  [u] unfold",
       "[Enter] hand over  [h] hint  [p] pause and help  [q] quit",

@@ -351,6 +351,16 @@ test "q pauses and then quits while a customer looks at a cloth" {
   expect player.session.has_quit()
 }
 
+test "a customer waits through a pause, by day or after sunset" {
+  var player = Player.at_pit()
+  if each(true, false) { player.press("\ry") } else { player.skip(5m) }
+  player.press("p")
+  expect player.screen().contains("Your customer waits")
+  player.press("\r")
+  player.wait(2s)
+  expect player.screen().contains("Amina pays 0 of 20") and player.state.day.sales.size == 1
+}
+
 test "an empty rope says so, and q quits once the day is done" {
   var player = Player.at_pit([:wet_hem])
   player.press(right + each("4", "f", "r", "u", "\r", up, down))
