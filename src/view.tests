@@ -116,6 +116,14 @@ test "the afternoon waits while the terminal is too small" {
   expect player.session.has_quit()
 }
 
+test "Q quits while the terminal is too small" {
+  var player = Player.at_pit()
+  player.session.resize((60, 20))
+  expect player.screen().contains("Paused")
+  player.press("Q")
+  expect player.session.has_quit()
+}
+
 test "a screen of any size can be drawn" (columns: u8, rows: u8) {
   var player = Player.at_pit()
   player.session.resize((Int(columns), Int(rows)))
