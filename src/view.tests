@@ -387,6 +387,19 @@ test "a key that means nothing changes nothing" {
   expect player.state == before
 }
 
+test "Caps Lock changes no key, on any screen" {
+  var plain = Player.at_pit([:wet_hem])
+  plain.press(each("", "f", "\r", "p", "\ry", "\ry\r\r"))
+  plain.session.resize(each((80, 24), (60, 20)))
+  _ = plain.screen()
+
+  var shifted = copy plain
+  letter = "{Char(u8('a') + u8(each(0..26)))}"
+  plain.press(letter)
+  shifted.press(letter.upper_ascii())
+  expect shifted.state == plain.state and shifted.session.has_quit() == plain.session.has_quit()
+}
+
 test "h gives the master's method for the cloth in hand" {
   var player = Player.at_pit()
   player.press("h" + right)
