@@ -26,17 +26,18 @@ fn show_at_size(edit state: App, columns: Size, rows: Size, palette: ColorSuppor
   claim before ui.every(_, period) { period == 100ms }
   claim App.tick.calls.size == if ui.every returned true { 1 } else { 0 }
 
-  if columns < stage_columns or rows < stage_rows {
-    if ui.is_pressed(:char('q')) { ui.quit() }
-    return ui.text("Paused. The game needs a terminal of {stage_columns} by {stage_rows}.")
-  }
-
+  is_too_small = columns < stage_columns or rows < stage_rows
   ui.intercept_keys(event => {
     :key(key, :plain) = event else return false
-    state.handle(command_for(key) else return false)
-    if state.has_quit { ui.quit() }
+    command = command_for(key) else return false
+    if not is_too_small { state.handle(command) }
+    if state.has_quit or (is_too_small and command is :quit) { ui.quit() }
     true
   })
+
+  if is_too_small {
+    return ui.text("Paused. The game needs a terminal of {stage_columns} by {stage_rows}.")
+  }
 
   if ui.every("tick", tick_time) { state.tick() }
   ui.canvas((edit frame) => {
