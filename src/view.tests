@@ -581,3 +581,12 @@ test "no letter or number is lost in its background" {
     }
   }
 }
+
+test "with 16 colors, a card's warning isn't red on red" {
+  var player = Player { ..Player.at_pit(), palette: :ansi16 }
+  player.press("1")
+  player.skip(12s)
+  expect player.card_line(7) == "h 1 0 lift! 3s"
+  style = player.cells()[20][13].style
+  expect on_xterm(style.color) == (255, 0, 0) and on_xterm(style.background).0 < 100
+}
