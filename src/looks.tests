@@ -61,6 +61,22 @@ pub fn Cell.stands_out_from(self, other: Cell) -> Bool {
   ((a.0 - b.0).powi(2) + (a.1 - b.1).powi(2) + (a.2 - b.2).powi(2)).sqrt() >= 0.05
 }
 
+// Whether the contrast is at least 3 to 1, which is the least that WCAG allows any text.
+pub fn Cell.is_legible(self) -> Bool {
+  (text, behind) = (luminance(@style.color), luminance(@style.background))
+  (max(text, behind) + 0.05) / (min(text, behind) + 0.05) >= 3.0
+}
+
+fn luminance(color: tui.Color) -> F64 {
+  (red, green, blue) = on_xterm(color)
+  0.2126 * linear(red) + 0.7152 * linear(green) + 0.0722 * linear(blue)
+}
+
+fn linear(channel: u8) -> F64 {
+  level = F64(channel) / 255.0
+  if level <= 0.04045 { level / 12.92 } else { ((level + 0.055) / 1.055).pow(2.4) }
+}
+
 pub fn gets_clearly_darker(shades: [Cell]) -> Bool {
   for i in 1..shades.size {
     if shades[i].look().0 >= shades[i - 1].look().0 { return false }

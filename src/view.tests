@@ -573,10 +573,7 @@ test "no letter or number is lost in its background" {
   for keys in ["p", "\rh4", "f", "\t", "\t\r", "y\r", "\r"] {
     player.press(keys)
     for row in player.cells() {
-      lost = row.filter(cell => {
-        cell.char is '!'..='}' and not Cell { ..cell, char: '█' }.stands_out_from(cell)
-      })
-
+      lost = row.filter(cell => cell.char is '!'..='}' and not cell.is_legible())
       expect lost == []
     }
   }
