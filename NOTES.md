@@ -23,7 +23,8 @@
 - Time passes in ticks of a tenth of a second, so a soaking or an airing may finish that much early.
 - Shades run from 0 to 5, and orders ask for 4 at most.
 - With 16 colors the shades are white, bright cyan, cyan, bright blue, blue, and blue stippled with
-  black. A strip is then plain green from the end of its soaking to the end of its airing.
+  black. A strip is then plain green from the end of its soaking to the end of its airing, and both
+  cards are black, with the held one's heading in yellow.
 - Folding, reversing and unfolding lift the cloth clear and take no time. Unfolding also turns it
   the right way up.
 - A green cloth can't be handed over before sunset. One that isn't exact needs a `y` as well, which

@@ -17,7 +17,9 @@ const warning_ticks = 60
 
 pub fn draw(edit frame: Frame, side: Side, rope: Job?, is_held: Bool, palette: ColorSupport) {
   column = if side is :left { 0 } else { paint.stage_columns - width }
-  paper = if is_held { held_paper } else { idle_paper }
+
+  // The nearest of 16 colors to the held card's brown is red, which would hide its warnings.
+  paper = if is_held and palette is not :ansi16 { held_paper } else { idle_paper }
   for row in 0..height {
     paint.fill(edit frame, column, surface_row + row, width, paper)
   }
