@@ -227,6 +227,23 @@ test "a green cloth can't be handed over" {
   expect player.screen().contains("still green") and player.state.day.sales.is_empty()
 }
 
+test "the screen stops calling a cloth green once it has aired" {
+  var player = Player.at_pit()
+  player.press("h4")
+  player.wait(3s)
+  player.press(" \r")
+  player.wait(4900ms)
+  expect player.screen().contains("still green")
+  player.wait(100ms)
+  expect not player.screen().contains("still green") and player.screen().contains("From white")
+}
+
+test "a flat cloth isn't called folded when a crease is refused" {
+  var player = Player.at_pit()
+  player.press("f8")
+  expect player.screen().contains("The cloth is too short for that.")
+}
+
 test "a cloth that isn't right goes only after y" {
   var player = Player.at_pit()
   player.dip(5)
