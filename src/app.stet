@@ -55,6 +55,19 @@ pub type App {
   }
   claim if @mode is :unfolding(sale, _) | :reading(some(sale)) { @day.sales.last() == sale }
   claim if @mode is :evening { @day.left is none and @day.right is none }
+  claim every pub method { if old @is_refusal_true() { @is_refusal_true() } }
+
+// Whether the reason that's shown at the pit, if there is one, fits how things now stand.
+spec fn App.is_refusal_true(self) -> Bool {
+  reason = @refusal else return true
+  not @is_at_pit() or match reason {
+    :after_sunset => @day.is_sunset()
+    :empty_rope => @day.job(@side) is none
+    :too_short => @day.job(@side) is not none
+    :pit_full => @day.job(@side.other()) is some(job) and job.cloth.depth > 0
+    :still_green => @day.job(@side) is some(job) and job.cloth.is_green()
+  }
+}
 
 spec fn is_airing(piece: Cloth) -> Bool {
   any i in 0..strip_count {
