@@ -29,6 +29,7 @@
   the right way up.
 - A green cloth can't be handed over before sunset. One that isn't exact needs a `y` as well, which
   is also the way to give up on an order. Any other command but Enter withdraws the question.
+- The reason for a refusal stays until the next command, or until a cloth that was green has aired.
 - At sunset, the cloths on the ropes go to their customers as they are, and green counts for nothing.
 - The afternoon waits on the instructions, while a customer looks at a cloth, and while the terminal
   is too small. It runs while the player chooses a crease or reads a hint, and hints are free.

@@ -55,7 +55,9 @@ pub type App {
   }
   claim if @mode is :unfolding(sale, _) | :reading(some(sale)) { @day.sales.last() == sale }
   claim if @mode is :evening { @day.left is none and @day.right is none }
-  claim every pub method { if old @is_refusal_true() { @is_refusal_true() } }
+  claim every pub method {
+    if old @is_refusal_true() { @is_refusal_true() }
+  }
 
 // Whether the reason that's shown at the pit, if there is one, fits how things now stand.
 spec fn App.is_refusal_true(self) -> Bool {
@@ -110,7 +112,14 @@ pub fn App.tick(edit self) {
 
   // Until sunset, time alone sells nothing, and leaves the player where they were.
   claim if old @is_at_pit() and not @day.is_sunset() {
-    self == App { ..old self, day: @day } and @day.sales == old @day.sales
+    self == App { ..old self, day: @day, refusal: @refusal } and @day.sales == old @day.sales
+  }
+
+  // A refusal stays to be read for as long as it's true.
+  claim if old @is_at_pit()
+      and not @day.is_sunset()
+      and App { ..self, refusal: old @refusal }.is_refusal_true() {
+    @refusal == old @refusal
   }
 
   // At sunset, the first cloth goes to its customer as it is.
@@ -125,6 +134,12 @@ pub fn App.tick(edit self) {
   match @mode {
     :working | :creasing(_) | :asking(_) => {
       @day.tick()
+      if @refusal is some(:still_green)
+          and @day.job(@side) is some(job)
+          and not job.cloth.is_green() {
+        @refusal = none
+      }
+
       if @day.is_sunset() { @mode = carry_on(edit @day) }
     }
     :unfolding(sale, ticks) => @mode = :unfolding(sale, min(ticks + 1, ticks_to_unfold))

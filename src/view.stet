@@ -161,7 +161,7 @@ fn keys_for(mode: Mode) -> List<Text> {
 table explain(refusal: Refusal) -> Str {
   :after_sunset => "The sun has set."
   :empty_rope   => "There's no cloth on this rope."
-  :too_short    => "The cloth is folded too short for that."
+  :too_short    => "The cloth is too short for that."
   :pit_full     => "There's no room in the pit. Raise the other cloth first."
   :still_green  => "This cloth is still green. Let it air until it's blue."
 }
