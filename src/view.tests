@@ -199,6 +199,16 @@ test "a card warns before a forgotten cloth takes up a second shade" {
   expect player.card_line(7) == "h 1 0 steeped +2"
 }
 
+test "a card doesn't ask for a soaking that a strip already has" {
+  (first_dip, advice) = each((3s, "lift"), (15s, "steeped +2"))
+  var player = Player.at_pit()
+  player.press("1")
+  player.skip(first_dip)
+  player.press(" 1")
+  player.skip(1s)
+  expect player.card_line(7) == "h 1 0 {advice}"
+}
+
 test "a second of play is a minute of the afternoon" {
   var player = Player.at_pit()
   expect player.screen().contains("1:00 pm") and player.screen().contains("1 more in the pile")
