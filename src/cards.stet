@@ -50,7 +50,7 @@ pub fn draw(edit frame: Frame, side: Side, rope: Job?, is_held: Bool, palette: C
 }
 
 fn status(piece: Strip, wanted: Shade) -> (Text, Rgb) {
-  if piece.soaked > 0 { return soaking_status(piece.soaked) }
+  if piece.soaked > 0 { return soaking_status(piece) }
   if piece.green > 0 {
     return ("air  {gauge(piece.aired, air_ticks)}", paint.shade_color(1))
   }
@@ -60,14 +60,14 @@ fn status(piece: Strip, wanted: Shade) -> (Text, Rgb) {
   ((wanted - piece.shade).with_noun("dip", "dips"), paint.cream)
 }
 
-fn soaking_status(soaked: Int) -> (Text, Rgb) {
-  ticks_left = steep_ticks - soaked
-  if soaked < soak_ticks {
-    return ("soak {gauge(soaked, soak_ticks)}", paint.fresh_green)
+fn soaking_status(piece: Strip) -> (Text, Rgb) {
+  if piece.green == 0 {
+    return ("soak {gauge(piece.soaked, soak_ticks)}", paint.fresh_green)
   }
 
+  if piece.green == 2 { return ("steeped +2", paint.coral) }
+  ticks_left = steep_ticks - piece.soaked
   if ticks_left > warning_ticks { return ("lift", paint.gold) }
-  if ticks_left == 0 { return ("steeped +2", paint.coral) }
   ("lift! {(tick_time * ticks_left).ms().ceil_div(1000)}s", paint.coral)
 }
 
