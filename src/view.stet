@@ -26,6 +26,14 @@ fn show_at_size(edit state: App, columns: Size, rows: Size, palette: ColorSuppor
   claim before ui.every(_, period) { period == 100ms }
   claim App.tick.calls.size == if ui.every returned true { 1 } else { 0 }
 
+  // Only a key or a beat changes the game, and each key gives its own command, once.
+  claim if App.handle never called and App.tick never called { state == old state }
+  claim before App.handle(_, command) { last command_for returned found and found == command }
+  claim before App.handle(_, _) { App.handle.calls.size < command_for.calls.size }
+  claim if columns >= 80 and rows >= 24 {
+    after command_for(_) returned some(_) { App.handle called }
+  }
+
   is_too_small = columns < stage_columns or rows < stage_rows
   ui.intercept_keys(event => {
     :key(key, :plain) = event else return false
