@@ -33,6 +33,8 @@ pub type Afternoon {
   pub readonly ticks: Int where 0 <= it <= sunset_tick = 0,
 }
   claim room_taken(@left) + room_taken(@right) <= pit_room
+  // While there's daylight, no order waits in the pile beside an empty rope.
+  claim @ticks == sunset_tick or @pile.is_empty() or (@left is not none and @right is not none)
   claim every pub method { keeps_orders(self, old self) }
 
 // Whether no order has been lost or doubled, and no sale taken back.
@@ -42,7 +44,7 @@ pub spec fn keeps_orders(now: Afternoon, before: Afternoon) -> Bool {
 }
 
 // How many times an order is in the pile, on a rope or sold.
-spec fn copies_of(order: Order, day: Afternoon) -> Int {
+pub spec fn copies_of(order: Order, day: Afternoon) -> Int {
   day.pile.count_of(order)
     + (if day.left?.order == order { 1 } else { 0 })
     + (if day.right?.order == order { 1 } else { 0 })
@@ -84,6 +86,7 @@ pub fn Afternoon.job(self, side: Side) -> Job? {
 
 fn Afternoon.set_job(edit self, side: Side, job: Job?) {
   proved require room_taken(job) + room_taken(@job(side.other())) <= pit_room
+  proved require job is not none or @pile.is_empty() or @is_sunset()
 
   if side is :left { @left = job } else { @right = job }
 }

@@ -1,5 +1,5 @@
 // The state of the interface, and what each of the player's commands does to it.
-import ./afternoon { Afternoon, Job, Refusal, Sale, Side, keeps_orders }
+import ./afternoon { Afternoon, Job, Refusal, Sale, Side, copies_of, keeps_orders }
 import ./cloth { Cloth, Depth, Move }
 import ./folding { strip_count }
 import ./orders { Order }
@@ -55,6 +55,7 @@ pub type App {
   }
   claim if @mode is :unfolding(sale, _) | :reading(some(sale)) { @day.sales.last() == sale }
   claim if @mode is :evening { @day.left is none and @day.right is none }
+  claim if @mode is :evening { @day.is_sunset() or @day.pile.is_empty() }
   claim every pub method {
     if old @is_refusal_true() { @is_refusal_true() }
   }
@@ -80,6 +81,9 @@ spec fn is_airing(piece: Cloth) -> Bool {
 pub fn App.new(seed: u32) -> App { App.with_pile(orders.deal_pile(seed), seed) }
 
 pub fn App.with_pile(take pile: List<Order>, seed: u32 = 0) -> App {
+  claim every order: Order { copies_of(order, result.day) == (old pile).count_of(order) }
+  claim result.day.ticks == 0 and result.day.sales.is_empty() and result.refusal is none
+
   App { seed, day: Afternoon.new(pile) }
 }
 
