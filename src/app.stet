@@ -53,6 +53,10 @@ pub type App {
       and sale.dyed != job.order.pattern.bands
       and not is_airing(job.cloth)
   }
+  // The crease that's offered can always be folded.
+  claim if @mode is :creasing(flap) {
+    @day.job(@side) is some(job) and 0 < flap < job.cloth.folding.height
+  }
   claim if @mode is :unfolding(sale, _) | :reading(some(sale)) { @day.sales.last() == sale }
   claim if @mode is :evening { @day.left is none and @day.right is none }
   claim if @mode is :evening { @day.is_sunset() or @day.pile.is_empty() }
@@ -176,6 +180,18 @@ spec fn App.should_ask(self) -> Bool {
     and job.cloth.bands() != job.order.pattern.bands
 }
 
+// Whether the next digit will fold the cloth, and not dip it. That lasts from `f` until the cloth
+// is folded, or the player does something else.
+spec fn App.should_crease(self, command: Command) -> Bool {
+  height = @day.job(@side)?.cloth.folding.height else 0
+  match (@mode, command) {
+    (:working | :asking(_), :fold) => height > 1
+    (:creasing(_), :up | :down) => true
+    (:creasing(_), :number(flap)) => flap >= height
+    else => false
+  }
+}
+
 // The move that a command asks of the held cloth.
 spec fn App.move_for(self, command: Command, held: Cloth) -> Move? {
   if not @is_at_pit() { return none }
@@ -285,6 +301,13 @@ pub fn App.handle(edit self, command: Command) {
     }
   }
 
+  // Only Enter or Esc sends a customer away.
+  claim if before.mode is :unfolding(_, _) and command is not :confirm | :cancel | :pause | :quit {
+    @mode == before.mode
+  }
+
+  claim (@mode is :creasing(_)) == before.should_crease(command)
+
   // The player holds the rope that they last chose.
   claim if before.is_at_pit() and not before.should_sell(command) {
     @side == match command {
@@ -352,7 +375,7 @@ fn App.held_cloth(self) -> Cloth {
 }
 
 fn App.move(edit self, move: Move) {
-  proved require @mode is :working | :creasing(_)
+  proved require @mode is :working
 
   @day.make_move(@side, move)
 }
@@ -401,7 +424,7 @@ fn App.move_crease(edit self, flap: Int) {
 fn App.finish_fold(edit self, flap: Depth) {
   proved require @mode is :creasing(_)
 
-  @move(:fold(flap))
+  @day.make_move(@side, :fold(flap))
   @mode = :working
 }
 
