@@ -10,6 +10,10 @@ pub const air_ticks = 50
 // A strip that's left in the dye this long takes up two shades. Two short dips are quicker.
 pub const steep_ticks = 150
 
+claim tick_time * soak_ticks == 3s
+  and tick_time * air_ticks == 5s
+  and tick_time * steep_ticks == 15s
+
 pub const darkest = 5
 
 // 0 is undyed.
