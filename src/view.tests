@@ -528,6 +528,36 @@ test "the screen shows both cloths as they are, however they're folded" (turns: 
   }
 }
 
+// A player for each way that the left cloth can be folded.
+fn every_folding() -> List<Player> {
+  var players: List<Player> = [Player.at_pit()], done = 0
+  while done < players.size {
+    for keys in ["r", "f1", "f2", "f3", "f4", "f5", "f6", "f7"] {
+      var next = copy players[done]
+      next.press(keys + " ")
+      if players.all(known => known.state != next.state) { players.push(next) }
+    }
+
+    done += 1
+  }
+
+  players
+}
+
+test "every bundle that can be folded is drawn whole, at every depth and crease" {
+  set_time_limit(120s)
+  var players = every_folding()
+  expect players.size == 183
+  for edit player in players {
+    for keys in List.filled(8, down) + ["f"] + List.filled(3, down) + List.filled(6, up) {
+      player.session.send_keys(keys)
+      screen = player.screen()
+      letters = List.filled_by(18, row => letters_on(screen, :left, row + 1)).join("")
+      expect letters.bytes.sorted() == "abcdefgh".bytes
+    }
+  }
+}
+
 fn Player.cells(edit self) -> List<List<Cell>> { looks.cells(@frame(), @palette) }
 
 const palettes: List<ColorSupport> = [:true_color, :ansi256, :ansi16]
