@@ -5,6 +5,11 @@
   strips at once, which is one whole cloth or parts of both.
 - Cloth "deepens best through repeated dips", so what does one long dip do? Taken as a poor
   bargain: it gives two shades at most, and takes longer than two short dips.
+- What is a cloth worth that's still green at sunset? Taken as its finished shades alone, so an exact
+  cloth that was then left in the dye earns its full price. It could instead air first, or go unsold.
+- Must every shade be a pure blue in every terminal? Taken as no: with 256 colors, shade 3 leans to
+  violet and 4 to teal, and dark strips pass through gray as they soak. Blues picked by hand, with no
+  blending, would avoid that, but a strip would then turn green all at once.
 
 ## Rules that must always hold
 1. A strip gets darker only by its own finished soaking and then its own finished airing.
@@ -28,11 +33,14 @@
 - Folding, reversing and unfolding lift the cloth clear and take no time. Unfolding also turns it
   the right way up.
 - A green cloth can't be handed over before sunset. One that isn't exact needs a `y` as well, which
-  is also the way to give up on an order. Any other command but Enter withdraws the question.
+  is also the way to give up on an order. Any other command but Enter withdraws the question. If the
+  cloth turns green during the question, `y` is refused.
+- When a sale leaves a rope empty, the player takes hold of the other.
 - The reason for a refusal stays until the next command, or until a cloth that was green has aired.
 - At sunset, the cloths on the ropes go to their customers as they are, and green counts for nothing.
 - The afternoon waits on the instructions, while a customer looks at a cloth, and while the terminal
   is too small. It runs while the player chooses a crease or reads a hint, and hints are free.
+- After a pause in front of a customer, their cloth is unfolded again.
 - While the terminal is too small, `q` quits at once and the game's other keys do nothing.
 - A pile has two patterns from each of five grades, easiest first, at 20 to 60 cowries.
 - Another afternoon, by `n`, uses the next pile number. Nothing is saved between runs.

@@ -38,6 +38,7 @@ and anything worse earns nothing. Every pile is worth 400 cowries.
 **Dyeing**
 - Every cloth starts white. A strip darkens when, and only when, it finishes an airing after a
   finished soaking of its own, until it's as dark as it can be. No other strip affects it.
+- Soaking, airing and steeping take 3, 5 and 15 seconds of ticks.
 - A soaking or an airing that's interrupted starts again from nothing, however short the break.
 - No strip ever gets lighter, and folding, reversing or lowering a cloth changes no strip's shade.
 
@@ -48,13 +49,16 @@ and anything worse earns nothing. Every pile is worth 400 cowries.
   the same depth until the cloth is unfolded, which restores the original order.
 - A command makes just its own move, with just the held cloth. In daylight, that's refused only if
   the bundle is too short for it or the pit has no room.
+- A digit folds the cloth only while a crease is being chosen, after `f`. Otherwise it dips it.
 - The pit never holds more than eight strips, counting every layer.
 
 **Selling**
 - In daylight, only the held cloth is sold, and never while any strip is green. Enter sells an exact
   one. For any other it asks, and the cloth goes only if the next command is `y`, for the sale that
   was offered.
-- A customer gets their own cloth in its original order. No order is lost or sold twice.
+- A customer gets their own cloth in its original order. No order is lost or sold twice, and in
+  daylight none waits in the pile while a rope is empty.
+- A refusal because a cloth is green is withdrawn once that cloth has aired.
 - An exact cloth earns its full price, a near miss 60%, 40% or 20% of it, and anything worse or
   undyed earns nothing. The takings are the sum of those payments.
 
@@ -62,6 +66,7 @@ and anything worse earns nothing. Every pile is worth 400 cowries.
 - The afternoon waits on the instructions, while a customer looks at a cloth, and while the terminal
   is too small. At the pit it runs for both cloths, one tick for each beat of a 100 ms timer. Commands
   take no time.
+- The game can be paused at the pit or in front of a customer, who is still there afterward.
 - The sun sets after five minutes of ticks. No cloth is moved or dyed after that, and those on the
   ropes go to their customers as they are.
 
@@ -70,13 +75,13 @@ the terminal's size as the terminal library reports them, and say nothing about 
 
 ## What's only tested
 - Every pattern can be dyed exactly, and the slowest pile can be finished before sunset.
-- That soaking, airing and steeping take 3, 5 and 15 seconds.
 - How the pile is dealt, how `n` starts another afternoon, the hints, and which crease `f` and the
   arrows offer.
 - Which key gives which command, apart from Enter and `y`.
-- The drawing, including that the screen shows both cloths as they are.
-- That the six shades look different and get darker, and that soaked cloth looks green, in true
-  color, 256 colors and 16. The tests use xterm's usual colors, and a theme may change those.
+- The drawing, including that the screen shows both cloths as they are, and the advice on the cards.
+- That the six shades look different and get darker, that soaked cloth looks green, and that the
+  lettering can be read, in true color, 256 colors and 16. The tests use xterm's usual colors, and a
+  theme may change those.
 - Taking over the terminal and putting it back, and the real clock.
 
 ## What's checked as it runs
