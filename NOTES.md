@@ -1,15 +1,7 @@
 # Notes
 
 ## Open questions about the spec
-- What does it mean for two cloths to share the pit? Taken as shared room: the dye holds eight
-  strips at once, which is one whole cloth or parts of both.
-- Cloth "deepens best through repeated dips", so what does one long dip do? Taken as a poor
-  bargain: it gives two shades at most, and takes longer than two short dips.
-- What is a cloth worth that's still green at sunset? Taken as its finished shades alone, so an exact
-  cloth that was then left in the dye earns its full price. It could instead air first, or go unsold.
-- Must every shade be a pure blue in every terminal? Taken as no: with 256 colors, shade 3 leans to
-  violet and 4 to teal, and dark strips pass through gray as they soak. Blues picked by hand, with no
-  blending, would avoid that, but a strip would then turn green all at once.
+None.
 
 ## Rules that must always hold
 1. A strip gets darker only by its own finished soaking and then its own finished airing.
@@ -22,10 +14,13 @@
 8. The shades can be told apart: by color if the terminal has any, and always by number.
 
 ## Other rules
+- The pit has room for eight strips, from both cloths together.
+- One long soak gives two shades at most.
 - A soaking or an airing that's interrupted, however briefly, starts again from nothing. A move
   interrupts only the strips that it takes into or out of the dye. Green stays on a strip until it
   has aired, so a second short dip before then is wasted.
-- Time passes in ticks of a tenth of a second, so a soaking or an airing may finish that much early.
+- Time passes in ticks of a tenth of a second, so a soaking or an airing may finish up to that much
+  early.
 - Shades run from 0 to 5, and orders ask for 4 at most.
 - With 16 colors the shades are white, bright cyan, cyan, bright blue, blue, and blue stippled with
   black. A strip is then plain green from the end of its soaking to the end of its airing, and both
@@ -37,7 +32,8 @@
   cloth turns green during the question, `y` is refused.
 - When a sale leaves a rope empty, the player takes hold of the other.
 - The reason for a refusal stays until the next command, or until a cloth that was green has aired.
-- At sunset, the cloths on the ropes go to their customers as they are, and green counts for nothing.
+- At sunset, the cloths on the ropes go to their customers as they are. One that's green is shown
+  and paid by its finished shades alone.
 - The afternoon waits on the instructions, while a customer looks at a cloth, and while the terminal
   is too small. It runs while the player chooses a crease or reads a hint, and hints are free.
 - After a pause in front of a customer, their cloth is unfolded again.

@@ -21,6 +21,11 @@ fn Player.with_pile(pile: List<Order>) -> Player {
   player
 }
 
+// Its first order is Jummai's "First rain".
+fn Player.in_pile_7(palette: ColorSupport = :true_color) -> Player {
+  Player { ..Player.with_pile(orders.deal_pile(7)), palette }
+}
+
 fn Player.frame(edit self) -> Frame {
   @session.render((edit provider) => with ui.View = edit provider { show(edit @state, @palette) })
 }
@@ -314,6 +319,20 @@ test "at sunset both cloths are unfolded as they are, and then the day is added 
   expect player.screen().contains("You earned 20 of 100 cowries.")
   player.press("n")
   expect player.state.day == App.new(1).day and player.state.mode is :working
+}
+
+test "an exact cloth that's left in the dye until sunset earns its full price" {
+  var player = Player.in_pile_7()
+  player.dip(5)
+  player.dip(2)
+  player.press("8")
+  player.skip(283s)
+  expect player.card_line(7) == "h 2 2 steeped +2"
+  player.wait(3s)
+  expect player.screen().contains("First rain, for Jummai")
+  expect player.screen().contains("Jummai pays 20 of 20 cowries.")
+  player.press("\r\r\r")
+  expect player.screen().contains("You earned 20 of 400 cowries.")
 }
 
 fn Player.follow(edit self, method: [Move]) {
