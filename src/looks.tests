@@ -85,3 +85,15 @@ pub fn gets_clearly_darker(shades: [Cell]) -> Bool {
 
   true
 }
+
+// Whether it's vivid, and its hue in Oklab is within these degrees.
+fn Cell.has_hue(self, from: F64, to: F64) -> Bool {
+  (_, redness, yellowness) = @look()
+  hue = yellowness.atan2(redness).to_degrees()
+  (redness.powi(2) + yellowness.powi(2)).sqrt() >= 0.06 and from <= hue <= to
+}
+
+// Teal is below this range, and violet above it.
+pub fn Cell.is_plain_blue(self) -> Bool { @has_hue(-115.0, -90.0) }
+
+pub fn Cell.is_plain_green(self) -> Bool { @has_hue(125.0, 150.0) }

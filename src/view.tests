@@ -663,3 +663,64 @@ test "with 16 colors, a card's warning isn't red on red" {
   style = player.cells()[20][13].style
   expect on_xterm(style.color) == (255, 0, 0) and on_xterm(style.background).0 < 100
 }
+
+// A cell of each of these shades, from the banner of the instructions with 256 colors.
+fn banner_cells(wanted: [Int]) -> List<Cell> {
+  var player = Player.in_pile_7(:ansi256)
+  player.press("p")
+  banner = player.cells()[1]
+  wanted.map(shade => banner[4 + 6 * shade])
+}
+
+// A cell of each strip of the flat left cloth, which has to look the same on its card.
+fn Player.strip_cells(edit self) -> List<Cell> {
+  job = @state.day.left else panic("the cloth left its rope")
+  cells = @cells()
+  hanging = List.filled_by(8, i => cells[3 + job.cloth.depth + i][26])
+  expect hanging == List.filled_by(8, i => cells[13 + i][8])
+  hanging
+}
+
+fn Player.with_five_blues() -> Player {
+  var player = Player.in_pile_7(:ansi256)
+  for depth in [8, 6, 4, 2, 1] { player.dip(depth) }
+  player
+}
+
+test "with 256 colors, cloth is white and then five plain blues" {
+  samples = banner_cells(shades)
+  expect [3, 4].map(shade => samples[shade].style.color) == [:numbered(26), :numbered(19)]
+  expect on_xterm(samples[0].style.color) == (255, 255, 255)
+  expect samples[1..].all(cell => cell.is_plain_blue()) and gets_clearly_darker(samples)
+
+  var player = Player.with_five_blues()
+  expect player.strip_cells() == banner_cells([1, 1, 2, 2, 3, 3, 4, 5])
+}
+
+test "with 256 colors, a strip stays blue until it has soaked, and green until it has aired" {
+  var player = Player.with_five_blues()
+  player.press("8")
+  player.wait(1500ms)
+  expect player.strip_cells() == banner_cells([1, 1, 2, 2, 3, 3, 4, 5])
+  player.wait(1500ms)
+  expect player.strip_cells().all(cell => cell.is_plain_green())
+  player.press(" ")
+  player.wait(4s)
+  expect player.strip_cells().all(cell => cell.is_plain_green())
+  player.wait(1s)
+  expect player.strip_cells() == banner_cells([2, 2, 3, 3, 4, 4, 5, 5])
+}
+
+test "with 256 colors, a steeped strip is a darker green" {
+  var player = Player.in_pile_7(:ansi256)
+  player.press("4")
+  player.skip(11s)
+  player.press("8")
+  player.skip(4s)
+  player.press(" ")
+  strips = player.strip_cells()
+  expect strips.all(cell => cell.is_plain_green())
+  for i in 0..4 { expect gets_clearly_darker([strips[i], strips[4 + i]]) }
+  player.wait(5s)
+  expect player.strip_cells() == banner_cells([1, 1, 1, 1, 2, 2, 2, 2])
+}
