@@ -63,9 +63,20 @@ pub fn shade_tint(shade: Shade, palette: ColorSupport) -> Tint {
   if palette is :ansi16 { basic_tint(shade) } else { solid(shade_color(shade)) }
 }
 
+// Neighboring levels of a channel are at least 40 apart in the 256 colors.
+spec fn Tint.is_plain_green(self) -> Bool {
+  @color is :rgb(red, green, blue) and green >= red + 40 and green >= blue + 40
+}
+
 // A strip turns green as it soaks, and then little by little to its new blue. `shadow` darkens it
 // for where it hangs. With 16 colors nothing is blended, since that would pass for another shade.
 pub fn strip_tint(piece: Strip, palette: ColorSupport, shadow: fn(Rgb) -> Rgb) -> Tint {
+  // With 256 colors it's green exactly while it holds green, and otherwise its own shade's color.
+  claim if palette is :ansi256 {
+    result.is_plain_green() == (piece.green > 0)
+      and if piece.green == 0 { result == shade_tint(piece.shade, palette) }
+  }
+
   if palette is :ansi16 {
     if piece.green == 0 { return basic_tint(piece.shade) }
     return Tint { color: if piece.green == 2 { :green } else { bright_green }, is_pale: true }

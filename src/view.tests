@@ -516,18 +516,22 @@ test "no play breaks the screen, or shows a customer a lighter cloth" (
 // Each is a move on one rope, and then some ticks. Eleven of them are over before sunset.
 type Turns = List<(Side, Move, u8)> where it.size <= 11
 
+fn Player.take_turn(edit self, held: Side, move: Move, ticks: u8) {
+  @press(if held is :left { left } else { right })
+  @press(match move {
+    :hang(depth) => "{depth}"
+    :fold(flap) => "f{flap}"
+    :reverse => "r"
+    :unfold => "u"
+  })
+
+  @skip(100ms * ticks)
+}
+
 test "the screen shows both cloths as they are, however they're folded" (turns: Turns) {
   var player = Player.at_pit([:durbar, :night_market])
   for (held, move, ticks) in turns {
-    player.press(if held is :left { left } else { right })
-    player.press(match move {
-      :hang(depth) => "{depth}"
-      :fold(flap) => "f{flap}"
-      :reverse => "r"
-      :unfold => "u"
-    })
-
-    player.skip(100ms * ticks)
+    player.take_turn(held, move, ticks)
     screen = player.screen()
     var below_surface = 0
     for side in Side.all {
@@ -723,4 +727,50 @@ test "with 256 colors, a steeped strip is a darker green" {
   for i in 0..4 { expect gets_clearly_darker([strips[i], strips[4 + i]]) }
   player.wait(5s)
   expect player.strip_cells() == banner_cells([1, 1, 1, 1, 2, 2, 2, 2])
+}
+
+test "with 256 colors, a strip is green or its own shade, wherever it hangs" (turns: Turns) {
+  samples = banner_cells(shades)
+  var player = Player.with_five_blues()
+  for (held, move, ticks) in turns {
+    player.take_turn(held, move, ticks)
+    if player.state.day.is_sunset() { return }
+    cells = player.cells()
+    for (side, pit_start, card_start) in [(Side.left, 24, 0), (Side.right, 40, 57)] {
+      job = player.state.day.job(side) else panic("the cloth left its rope")
+      for i, piece in job.cloth.strips {
+        on_card = cells[13 + i][card_start + 8]
+        expect if piece.green > 0 {
+          on_card.is_plain_green()
+        } else {
+          on_card == samples[piece.shade]
+        }
+
+        expect cells[13 + i][card_start + 3] == samples[job.order.pattern.bands[i]]
+
+        row = cells[10 + job.cloth.depth - job.cloth.folding.levels[i]][pit_start..pit_start + 15]
+        label = row.first_where(cell => cell.char == Char("abcdefgh"[i])) else panic("it's hidden")
+        expect label.style.background == on_card.style.color and label.is_legible()
+      }
+    }
+  }
+}
+
+test "with 256 colors, a cloth keeps its shades as it's let down, and the title is on the darkest" {
+  samples = banner_cells(shades)
+  var player = Player.with_every_shade(:ansi256)
+  player.press("p")
+  expect player.cells()[2][40].style.background == samples[5].style.color
+
+  // The rows above the roll hang flat. The left cloth's strips a to c are white.
+  player.press("\r\ry")
+  for roll in 0..16 {
+    cells = player.cells()
+    expect cells[4 + roll][41].char == '≡'
+    for row in 0..=roll {
+      expect cells[4 + row][41].style.color == samples[max(row / 2 - 2, 0)].style.color
+    }
+
+    player.wait(100ms)
+  }
 }
