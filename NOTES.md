@@ -12,6 +12,8 @@ None.
 6. A customer pays once: the full price for the exact bands, and nothing for undyed cloth.
 7. The pit never holds more than it has room for, and nothing is dyed after sunset.
 8. The shades can be told apart: by color if the terminal has any, and always by number.
+9. With 256 colors, a strip is green exactly while it holds green, and otherwise has the color of
+   its own shade, wherever it's shown. It's never gray, violet or teal.
 
 ## Other rules
 - The pit has room for eight strips, from both cloths together.
@@ -22,6 +24,9 @@ None.
 - Time passes in ticks of a tenth of a second, so a soaking or an airing may finish up to that much
   early.
 - Shades run from 0 to 5, and orders ask for 4 at most.
+- With 256 colors the shades are white and five plain blues: colors 231, 153, 75, 26, 19 and 17. A
+  strip is green (113) from the end of its soaking to the end of its airing, or a darker green (28)
+  if it's steeped. Nothing changes gradually, and neither the dye nor a fold casts a shadow.
 - With 16 colors the shades are white, bright cyan, cyan, bright blue, blue, and blue stippled with
   black. A strip is then plain green from the end of its soaking to the end of its airing, and both
   cards are black, with the held one's heading in yellow.

@@ -11,6 +11,7 @@ const height = 10
 
 const held_paper: Rgb = (84, 54, 38)
 const idle_paper: Rgb = (46, 32, 30)
+const airing_ink: Rgb = (168, 204, 238)
 
 // How long before a strip takes up a second shade its card starts to count down.
 const warning_ticks = 60
@@ -51,9 +52,7 @@ pub fn draw(edit frame: Frame, side: Side, rope: Job?, is_held: Bool, palette: C
 
 fn status(piece: Strip, wanted: Shade) -> (Text, Rgb) {
   if piece.soaked > 0 { return soaking_status(piece) }
-  if piece.green > 0 {
-    return ("air  {gauge(piece.aired, air_ticks)}", paint.shade_color(1))
-  }
+  if piece.green > 0 { return ("air  {gauge(piece.aired, air_ticks)}", airing_ink) }
 
   if piece.shade > wanted { return ("too dark", paint.coral) }
   if piece.shade == wanted { return ("✓", paint.fresh_green) }

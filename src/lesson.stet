@@ -15,7 +15,7 @@ pub fn draw(edit frame: Frame, palette: ColorSupport) {
     }
   }
 
-  title = ink(paint.cream, on: paint.shade_color(darkest), bold: true)
+  title = ink(paint.cream, on: paint.shade_color(darkest, palette), bold: true)
   paint.centered(edit frame, 2, "   B A N D S   O F   I N D I G O   ", title)
 
   opening = "You're an apprentice at the dye pits of Kano, with a pile of orders."

@@ -16,14 +16,24 @@ pub const gold: Rgb = (255, 204, 92)
 pub const coral: Rgb = (255, 138, 112)
 pub const fresh_green: Rgb = (150, 196, 84)
 const steeped_green: Rgb = (62, 138, 70)
+const fresh_green_256: Rgb = (135, 215, 95)  // 113
+const steeped_green_256: Rgb = (0, 135, 0)   // 28
 
-pub table shade_color(shade: Shade) -> Rgb {
-  0 => (248, 245, 236)
-  1 => (168, 204, 238)
-  2 => (98, 148, 216)
-  3 => (52, 92, 180)
-  4 => (36, 48, 130)
-  5 => (26, 20, 88)
+// The nearest of 256 colors to a blue may be violet or teal, so those rows are exactly the colors
+// that are numbered beside them.
+pub table shade_color(shade: Shade, palette: ColorSupport) -> Rgb {
+  0 | :ansi256 => (255, 255, 255)  // 231
+  1 | :ansi256 => (175, 215, 255)  // 153
+  2 | :ansi256 => (95, 175, 255)   // 75
+  3 | :ansi256 => (0, 95, 215)     // 26
+  4 | :ansi256 => (0, 0, 175)      // 19
+  5 | :ansi256 => (0, 0, 95)       // 17
+  0 | _        => (248, 245, 236)
+  1 | _        => (168, 204, 238)
+  2 | _        => (98, 148, 216)
+  3 | _        => (52, 92, 180)
+  4 | _        => (36, 48, 130)
+  5 | _        => (26, 20, 88)
 }
 
 // Returns the color that's `part` out of `whole` of the way from one to the other.
@@ -60,7 +70,7 @@ table basic_tint(shade: Shade) -> Tint {
 }
 
 pub fn shade_tint(shade: Shade, palette: ColorSupport) -> Tint {
-  if palette is :ansi16 { basic_tint(shade) } else { solid(shade_color(shade)) }
+  if palette is :ansi16 { basic_tint(shade) } else { solid(shade_color(shade, palette)) }
 }
 
 // Neighboring levels of a channel are at least 40 apart in the 256 colors.
@@ -69,7 +79,8 @@ spec fn Tint.is_plain_green(self) -> Bool {
 }
 
 // A strip turns green as it soaks, and then little by little to its new blue. `shadow` darkens it
-// for where it hangs. With 16 colors nothing is blended, since that would pass for another shade.
+// for where it hangs. With 16 or 256 colors nothing is blended or darkened, since that would come
+// out gray, or pass for another shade.
 pub fn strip_tint(piece: Strip, palette: ColorSupport, shadow: fn(Rgb) -> Rgb) -> Tint {
   // With 256 colors it's green exactly while it holds green, and otherwise its own shade's color.
   claim if palette is :ansi256 {
@@ -82,16 +93,19 @@ pub fn strip_tint(piece: Strip, palette: ColorSupport, shadow: fn(Rgb) -> Rgb) -
     return Tint { color: if piece.green == 2 { :green } else { bright_green }, is_pale: true }
   }
 
-  dry = shade_color(piece.shade)
-  green = if piece.green == 2 { steeped_green } else { fresh_green }
+  dry = shade_color(piece.shade, palette)
+  if palette is :ansi256 {
+    if piece.green == 0 { return solid(dry) }
+    return solid(if piece.green == 2 { steeped_green_256 } else { fresh_green_256 })
+  }
 
-  // With 256 colors, green over a dark blue would come out gray.
-  wet = if palette is :true_color { mix(green, dry, piece.shade, 10) } else { green }
+  green = if piece.green == 2 { steeped_green } else { fresh_green }
+  wet = mix(green, dry, piece.shade, 10)
   if piece.green == 0 {
     return solid(shadow(mix(dry, wet, min(piece.soaked, soak_ticks), soak_ticks)))
   }
 
-  solid(shadow(mix(wet, shade_color(piece.shade_when_aired()), piece.aired, air_ticks)))
+  solid(shadow(mix(wet, shade_color(piece.shade_when_aired(), palette), piece.aired, air_ticks)))
 }
 
 fn color(rgb: Rgb) -> Color { :rgb(rgb.0, rgb.1, rgb.2) }

@@ -37,7 +37,8 @@ pub fn draw(edit frame: Frame, sale: Sale, ticks: Int, is_sunset: Bool, palette:
       draw_band(edit frame, dyed_column, row, dyed, is_labeled, palette)
       if is_labeled { draw_remark(edit frame, row, dyed - wanted) }
     } else if down == rows_let_down {
-      frame.put(dyed_column - 1, row, "≡".repeat(cloth_width + 2), ink(paint.shade_color(dyed)))
+      roll = ink(paint.shade_color(dyed, palette))
+      frame.put(dyed_column - 1, row, "≡".repeat(cloth_width + 2), roll)
     }
   }
 
