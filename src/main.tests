@@ -30,6 +30,35 @@ test "q quits, and the terminal is put back" {
   expect last_screen().contains("4 of 8 strips")
 }
 
+test "in a small terminal, the game's other keys do nothing, and it takes a second q to quit" {
+  run_as_written()
+  Env.arguments = ["--seed", "7"]
+  Stdin.after(1s, "\r")
+  Terminal.after(2s, 60, 20)
+  Signals.after(2s, :winch)
+  Stdin.after(3s, "4p\ry")
+  Stdin.after(4s, "qq")
+  expect main() == 0 and Terminal.mode is :normal
+  expect last_screen().contains("Press q twice to quit.")
+}
+
+test "one q quits a game that was started in a small terminal" {
+  run_as_written()
+  Env.arguments = ["--seed", "7"]
+  (Terminal.columns, Terminal.rows) = (60, 20)
+  Stdin.after(1s, "q")
+  expect main() == 0 and last_screen().contains("Press q to quit.")
+}
+
+test "Ctrl-C ends a small terminal's afternoon at once" {
+  run_as_written()
+  Stdin.after(1s, "\r")
+  Terminal.after(2s, 60, 20)
+  Signals.after(2s, :winch)
+  Stdin.after(3s, "\x03")
+  expect main() == 130 and Terminal.mode is :normal and last_screen().contains("Paused")
+}
+
 test "Ctrl-C isn't a success" {
   run_as_written()
   Stdin.after(1s, "\x03")

@@ -37,6 +37,11 @@ fn Player.press(edit self, keys: Str) {
   _ = @screen()
 }
 
+fn Player.resize(edit self, size: (Int, Int)) {
+  @session.resize(size)
+  _ = @screen()
+}
+
 fn Player.wait(edit self, time: Duration) {
   for _ in 0..time.ms() / 100 {
     @session.advance(100ms)
@@ -127,6 +132,40 @@ test "Q quits while the terminal is too small" {
   expect player.screen().contains("Paused")
   player.press("Q")
   expect player.session.has_quit()
+}
+
+test "q pauses a small terminal, and the soaking goes on from where it was" {
+  var player = Player.in_pile_7()
+  player.press("4")
+  player.wait(2s)
+  player.resize((60, 20))
+  expect player.screen().contains("Press q twice to quit.")
+  player.press("q")
+  expect not player.session.has_quit() and player.screen().contains("Press q to quit.")
+  player.wait(10s)
+  player.resize((80, 24))
+  expect player.screen().contains("The sun waits while you read.")
+  player.press("\r")
+  expect player.screen().contains("1:02 pm")
+  player.wait(900ms)
+  expect [4, 5, 6, 7].all(i => player.card_line(i).contains("soak"))
+  player.wait(100ms)
+  expect [4, 5, 6, 7].all(i => player.card_line(i).ends_with("lift"))
+}
+
+test "a customer waits after Q in a small terminal" {
+  var player = Player.in_pile_7()
+  expect player.screen().contains("8 more in the pile")
+  player.press("\ry")
+  player.resize((60, 20))
+  player.press("Q")
+  expect not player.session.has_quit()
+  player.resize((80, 24))
+  expect player.screen().contains("Your customer waits")
+  player.press("\r")
+  expect player.screen().contains("First rain, for Jummai") and player.screen().contains("≡")
+  player.press("\r\r")
+  expect player.screen().contains("7 more in the pile")
 }
 
 test "a screen of any size can be drawn" (columns: u8, rows: u8) {
