@@ -108,6 +108,9 @@ pub fn App.tick(edit self) {
     @mode is :unfolding(shown, later) and shown == sale and later == min(ticks + 1, ticks_to_unfold)
   }
 
+  // Time never pauses the game for the player, which would leave it one `q` from its end.
+  claim (@mode is :reading(_)) == (old @mode is :reading(_)) and @has_quit == old @has_quit
+
   // It runs for both cloths at any other time, even over a crease, a question or a hint.
   claim if old @is_at_pit() { @day.ticks == old @day.ticks + 1 }
   claim if old @is_at_pit() {

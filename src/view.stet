@@ -34,6 +34,9 @@ fn show_at_size(edit state: App, columns: Size, rows: Size, palette: ColorSuppor
     after command_for(_) returned some(_) { App.handle called }
   }
 
+  // At any size, the view ends only once the game has quit, by the rules of App.handle.
+  claim if ui.quit called { state.has_quit }
+
   is_too_small = columns < stage_columns or rows < stage_rows
   ui.intercept_keys(event => {
     :key(key, :plain) = event else return false

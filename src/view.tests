@@ -527,6 +527,13 @@ const playing_keys: List<Text> = [
   down,
 ]
 
+fn Player.play(edit self, input: Input) {
+  match input {
+    :key(index) => @press(playing_keys[index])
+    :wait(ticks) => @skip(100ms * ticks)
+  }
+}
+
 test "no play breaks the screen, or shows a customer a lighter cloth" (
   seed: u32,
   inputs: List<Input>,
@@ -535,11 +542,7 @@ test "no play breaks the screen, or shows a customer a lighter cloth" (
   player.skip(each(0s, 280s))
   for input in inputs {
     before = player.state.day
-    match input {
-      :key(index) => player.press(playing_keys[index])
-      :wait(ticks) => player.skip(100ms * ticks)
-    }
-
+    player.play(input)
     now = player.state.day
     for job in Side.all.filter_map(side => before.job(side)) {
       hanging = Side.all.filter_map(side => now.job(side)).filter(other => other.order == job.order)
@@ -548,6 +551,35 @@ test "no play breaks the screen, or shows a customer a lighter cloth" (
       [bands] = found else { panic("the order was lost or doubled") }
 
       for i, shade in job.cloth.bands() { expect bands[i] >= shade }
+    }
+  }
+}
+
+type SmallSize = (u8, u8) where it.0 < 80 or it.1 < 24
+
+test "after any play, a small terminal obeys q as a full one does, and no other key" (
+  inputs: List<Input>,
+  size: SmallSize,
+) {
+  var full = Player.at_pit()
+  full.skip(each(0s, 280s))
+  for input in inputs { full.play(input) }
+
+  var small = copy full
+  small.resize((size.0, size.1))
+  small.press(playing_keys.join("") + "n?" + left + right)
+  small.wait(1s)
+  expect small.state == full.state
+
+  while not full.session.has_quit() {
+    lines = small.screen().lines()
+    full.press("q")
+    small.press("q")
+    expect small.state == full.state and small.session.has_quit() == full.session.has_quit()
+    if size.0 >= 46 and size.1 >= 2 {
+      expect lines[0] == "Paused. The game needs a terminal of 80 by 24."
+      expect lines[1]
+        == if full.session.has_quit() { "Press q to quit." } else { "Press q twice to quit." }
     }
   }
 }
