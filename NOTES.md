@@ -14,6 +14,8 @@ None.
 8. The shades can be told apart: by color if the terminal has any, and always by number.
 9. With 256 colors, a strip is green exactly while it holds green, and otherwise has the color of
    its own shade, wherever it's shown. It's never gray, violet or teal.
+10. A single `q` never ends an afternoon that the player hadn't paused, whatever the terminal's size.
+11. While the terminal is too small, no time passes and no cloth is moved, dyed or sold.
 
 ## Other rules
 - The pit has room for eight strips, from both cloths together.
@@ -42,6 +44,10 @@ None.
 - The afternoon waits on the instructions, while a customer looks at a cloth, and while the terminal
   is too small. It runs while the player chooses a crease or reads a hint, and hints are free.
 - After a pause in front of a customer, their cloth is unfolded again.
-- While the terminal is too small, `q` quits at once and the game's other keys do nothing.
+- At the pit or before a customer, `q` pauses and a second `q` quits. On the instructions, while
+  paused or in the evening, one `q` quits. Ctrl-C ends the game at once.
+- While the terminal is too small, `q` and Ctrl-C do the same, and the game's other keys do nothing.
+  Under its message, the screen says "Press q twice to quit." or "Press q to quit.", whichever is
+  true, as far as there's room.
 - A pile has two patterns from each of five grades, easiest first, at 20 to 60 cowries.
 - Another afternoon, by `n`, uses the next pile number. Nothing is saved between runs.

@@ -22,7 +22,7 @@ pub fn show(edit state: App, palette: ColorSupport) {
 
 fn show_at_size(edit state: App, columns: Size, rows: Size, palette: ColorSupport) {
   // The afternoon waits while the player can't see it. Otherwise it gets one tick for each beat.
-  claim if columns < 80 or rows < 24 { state == old state } else { ui.every called }
+  claim if columns < 80 or rows < 24 { state.day == old state.day } else { ui.every called }
   claim before ui.every(_, period) { period == 100ms }
   claim App.tick.calls.size == if ui.every returned true { 1 } else { 0 }
 
@@ -34,6 +34,10 @@ fn show_at_size(edit state: App, columns: Size, rows: Size, palette: ColorSuppor
     after command_for(_) returned some(_) { App.handle called }
   }
 
+  // A small terminal passes on `q`, and no other key.
+  claim after command_for(_) returned some(:quit) { App.handle called }
+  claim before App.handle(_, command) { command is :quit or (columns >= 80 and rows >= 24) }
+
   // At any size, the view ends only once the game has quit, by the rules of App.handle.
   claim if ui.quit called { state.has_quit }
 
@@ -41,13 +45,14 @@ fn show_at_size(edit state: App, columns: Size, rows: Size, palette: ColorSuppor
   ui.intercept_keys(event => {
     :key(key, :plain) = event else return false
     command = command_for(key) else return false
-    if not is_too_small { state.handle(command) }
-    if state.has_quit or (is_too_small and command is :quit) { ui.quit() }
+    if not is_too_small or command is :quit { state.handle(command) }
+    if state.has_quit { ui.quit() }
     true
   })
 
   if is_too_small {
-    return ui.text("Paused. The game needs a terminal of {stage_columns} by {stage_rows}.")
+    notice = "Paused. The game needs a terminal of {stage_columns} by {stage_rows}."
+    return ui.text("{notice}\n{how_to_quit(state.mode)}")
   }
 
   if ui.every("tick", tick_time) { state.tick() }
@@ -167,6 +172,11 @@ fn keys_for(mode: Mode) -> List<Text> {
     :unfolding(_, _) => ["[Enter] carry on"]
     :evening => ["[n] another afternoon  [q] quit"]
   }
+}
+
+table how_to_quit(mode: Mode) -> Str {
+  :reading(_) or :evening => "Press q to quit."
+  else                    => "Press q twice to quit."
 }
 
 table explain(refusal: Refusal) -> Str {

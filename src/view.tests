@@ -122,15 +122,25 @@ test "the afternoon waits while the terminal is too small" {
   player.press("4\ry")
   player.wait(1s)
   expect player.state == before and player.state.day.ticks == 10
-  player.press("q")
+  player.press("qq")
   expect player.session.has_quit()
 }
 
-test "Q quits while the terminal is too small" {
-  var player = Player.at_pit()
-  player.session.resize((60, 20))
+test "a small terminal says how many times to press q or Q, on every screen" {
+  (keys, presses) =
+    each(("", 2), ("f", 2), ("\r", 2), ("\ry", 2), ("p", 1), ("\ryp", 1), ("\ry\r\r", 1))
+  key = each("q", "Q")
+  var player = Player.at_pit([:wet_hem])
+  player.press(keys)
+  player.resize((60, 20))
   expect player.screen().contains("Paused")
-  player.press("Q")
+  if presses == 2 {
+    expect player.screen().lines()[1] == "Press q twice to quit."
+    player.press(key)
+  }
+
+  expect player.screen().lines()[1] == "Press q to quit." and not player.session.has_quit()
+  player.press(key)
   expect player.session.has_quit()
 }
 
