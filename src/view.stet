@@ -38,8 +38,9 @@ fn show_at_size(edit state: App, columns: Size, rows: Size, palette: ColorSuppor
   claim after command_for(_) returned some(:quit) { App.handle called }
   claim before App.handle(_, command) { command is :quit or (columns >= 80 and rows >= 24) }
 
-  // At any size, the view ends only once the game has quit, by the rules of App.handle.
+  // At any size, the view ends just when the game has quit, by the rules of App.handle.
   claim if ui.quit called { state.has_quit }
+  claim if state.has_quit and not old state.has_quit { ui.quit called }
 
   is_too_small = columns < stage_columns or rows < stage_rows
   ui.intercept_keys(event => {
@@ -66,6 +67,9 @@ fn command_for(key: Key) -> Command? {
   // These are the only commands that sell a cloth in daylight.
   claim (result is some(:confirm)) == (key is :enter)
   claim (result is some(:yes)) == (key is :char('y' | 'Y'))
+
+  // This is the only one that quits, or gets through to a small terminal's game.
+  claim (result is some(:quit)) == (key is :char('q' | 'Q'))
 
   match key {
     :left => :choose(:left)
