@@ -9,7 +9,8 @@ its customer wants.
     tmp/main --seed 7    # the same pile each time
 
 It needs a terminal of 80 by 24, and looks best in true color. Every shade also has a number, so it
-can be played with no color at all.
+can be played with no color at all. In a smaller terminal the afternoon waits, and `q` works as
+usual.
 
 ## How to play
 A strip turns green after 3 seconds in the dye, and one shade bluer after 5 seconds in the air. Dip
@@ -70,19 +71,32 @@ and anything worse earns nothing. Every pile is worth 400 cowries.
 - The sun sets after five minutes of ticks. No cloth is moved or dyed after that, and those on the
   ropes go to their customers as they are.
 
-No command or tick can panic. The proofs stop at the game's state: they take the keys, the timer and
-the terminal's size as the terminal library reports them, and say nothing about what's drawn.
+**Quitting, and a small terminal**
+- At any size, `q` quits on the instructions and in the evening, and anywhere else it only pauses.
+  None of the game's other keys quits, and time alone never brings up the instructions.
+- While the terminal is too small, no time passes and no cloth is moved, dyed or sold. Of the game's
+  keys, only `q` does anything.
+
+**Color**
+- With 256 colors, the color that's chosen for a strip is green exactly while it holds green, and
+  is otherwise its own shade's. That the shades are blue, and reach the screen so, is only tested.
+
+No command or tick can panic. The proofs take the keys, the timer and the terminal's size as the
+terminal library reports them. Apart from that choice of color, they say nothing about what's drawn.
 
 ## What's only tested
 - Every pattern can be dyed exactly, and the slowest pile can be finished before sunset.
 - How the pile is dealt, how `n` starts another afternoon, the hints, and which crease `f` and the
   arrows offer.
-- Which key gives which command, apart from Enter and `y`.
-- The drawing, including that the screen shows both cloths as they are, and the advice on the cards.
+- Which key gives which command, apart from Enter, `y` and `q`.
+- The drawing, including that the screen shows both cloths as they are, the advice on the cards, and
+  what a small terminal says about `q`.
 - That the six shades look different and get darker, that soaked cloth looks green, and that the
   lettering can be read, in true color, 256 colors and 16. The tests use xterm's usual colors, and a
   theme may change those.
-- Taking over the terminal and putting it back, and the real clock.
+- That with 256 colors the shades are white and plain blues, the same wherever they're shown, and
+  that a steeped strip is a darker green.
+- Taking over the terminal and putting it back, Ctrl-C, and the real clock.
 
 ## What's checked as it runs
 Some arithmetic and indexes in the drawing aren't proved safe, and are checked as the game runs.
