@@ -22,7 +22,12 @@ pub fn show(edit state: App, palette: ColorSupport) {
 
 fn show_at_size(edit state: App, columns: Size, rows: Size, palette: ColorSupport) {
   // The afternoon waits while the player can't see it. Otherwise it gets one tick for each beat.
-  claim if columns < 80 or rows < 24 { state.day == old state.day } else { ui.every called }
+  claim if columns < 80 or rows < 24 {
+    state.day == old state.day and App.tick never called
+  } else {
+    ui.every called
+  }
+
   claim before ui.every(_, period) { period == 100ms }
   claim App.tick.calls.size == if ui.every returned true { 1 } else { 0 }
 
