@@ -1,7 +1,8 @@
 # Notes
 
 ## Open questions about the spec
-None.
+- After a perfect day the master still says, "Tomorrow you'll have a pit of your own." In a week,
+  only the ledger decides that. Should he say something else there?
 
 ## Rules that must always hold
 1. A strip gets darker only by its own finished soaking and then its own finished airing.
@@ -16,6 +17,13 @@ None.
    its own shade, wherever it's shown. It's never gray, violet or teal.
 10. A single `q` never ends an afternoon that the player hadn't paused, whatever the terminal's size.
 11. While the terminal is too small, no time passes and no cloth is moved, dyed or sold.
+12. The purse is 20, plus payments, less purchases, and is never negative.
+13. Following the advice makes a cloth exact in the dips that it said, and can finish every day of a
+    week before sunset.
+14. In a week, no way is shown that hasn't been paid for. Only `h` buys one, once for each order.
+15. Stopping and reopening a week changes nothing. Even a killed game reopens at its last save.
+16. A file that's refused is left untouched, and two games never have the same week open.
+17. Without `--week`, nothing is bought and nothing is saved.
 
 ## Other rules
 - The pit has room for eight strips, from both cloths together.
@@ -42,12 +50,34 @@ None.
 - At sunset, the cloths on the ropes go to their customers as they are. One that's green is shown
   and paid by its finished shades alone.
 - The afternoon waits on the instructions, while a customer looks at a cloth, and while the terminal
-  is too small. It runs while the player chooses a crease or reads a hint, and hints are free.
+  is too small. It runs while the player chooses a crease or reads a hint, advice or a question.
 - After a pause in front of a customer, their cloth is unfolded again.
 - At the pit or before a customer, `q` pauses and a second `q` quits. On the instructions, while
-  paused or in the evening, one `q` quits. Ctrl-C ends the game at once.
+  paused, in the evening or on the ledger, one `q` quits. Ctrl-C ends the game at once.
 - While the terminal is too small, `q` and Ctrl-C do the same, and the game's other keys do nothing.
   Under its message, the screen says "Press q twice to quit." or "Press q to quit.", whichever is
   true, as far as there's room.
 - A pile has two patterns from each of five grades, easiest first, at 20 to 60 cowries.
-- Another afternoon, by `n`, uses the next pile number. Nothing is saved between runs.
+- Without `--week`, hints are free, `x` means nothing, and `n` uses the next pile number.
+
+### A week
+- Day 1 is pile N. Each later day D has five orders that take D dips at the fewest, and then five
+  that take D + 1, at 20 cowries a dip.
+- Those patterns are none of the twenty, never come twice in a week, and have no shade above 4. Each
+  has at least four shades in all, so that white cloth is never a near miss (rule 6).
+- `n` begins the next day at the pit. After day 5 it shows the ledger, where a purse of 3000 wins a
+  pit, and one of 1800 a place as journeyman.
+- Advice costs a fifth of the order's price. It counts green as aired, and an unfinished soaking as
+  nothing. Of all the dips that begin a shortest way, it gives one that takes the fewest moves. It
+  doesn't look at the room that the other cloth takes.
+- Each order's advice is shown or hidden by itself. Once it's paid for, `h` only does that.
+- Before then, if the cloth needs no more dips or can't be made exact, `h` says which and buys
+  nothing, even with an empty purse. That stays until the next command, or until it's no longer so.
+- `x` and then `y` buys a fresh cloth for 10. A cloth with no blue or green is refused, even if it
+  has begun to soak. Any other command withdraws the question, and then does what it usually does.
+- The week is saved when it begins, at each sale, purchase, pause, new day and exit, and when the
+  ledger is first shown. A terminal that becomes too small doesn't count as a pause.
+- Stopping is like pausing, so it withdraws a question, a refusal or a crease that's being chosen.
+- After a save fails, every screen says so, even a small one. It's tried again when the next is due.
+- If the save on quitting fails, the status is 1, even after Ctrl-C. A signal such as SIGTERM or a
+  hangup saves the week too, and the game then ends by that signal.
