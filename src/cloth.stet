@@ -53,6 +53,14 @@ pub fn Cloth.bands(self) -> Bands {
   bands
 }
 
+pub fn Cloth.bands_when_aired(self) -> Bands {
+  claim every i in 0..strip_count { result[i] == @strips[i].shade_when_aired() }
+
+  var bands: Bands = [0; strip_count]
+  for i, strip in @strips { bands[i] = strip.shade_when_aired() }
+  bands
+}
+
 pub fn Cloth.is_green(self) -> Bool {
   // One green strip is enough, in the dye or out of it.
   claim result == any i in 0..strip_count { @strips[i].green != 0 }

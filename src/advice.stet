@@ -1,0 +1,41 @@
+// The master's advice on a cloth as it stands. It counts green as already aired.
+import ./cloth { Bands, Cloth, Depth }
+import ./dips { Route, Wanted }
+import ./folding { Folding }
+import ./strip { darkest }
+
+// `left` counts this dip too.
+pub data Dip { left: u8, route: Route, depth: Depth }
+
+pub type Advice = finished | spoiled | next(Dip)
+
+// Returns none if no dips can make the cloth exact.
+pub fn dips_left(piece: Cloth, wanted: Wanted) -> u8? {
+  dips.fewest(piece.bands_when_aired(), wanted)
+}
+
+// Of the dips that begin a shortest way, this chooses one that takes the fewest moves.
+pub fn advise(piece: Cloth, wanted: Wanted) -> Advice {
+  left = dips_left(piece, wanted) else return :spoiled
+  if left == 0 { return :finished }
+
+  aired = piece.bands_when_aired()
+  for route in dips.routes_from(piece.folding) {
+    for depth in 1..=route.folding.height {
+      if dips.fewest(after_dip(aired, route.folding, depth), wanted) == left - 1 {
+        return :next(Dip { left, route, depth })
+      }
+    }
+  }
+
+  panic("a way has no first dip")
+}
+
+fn after_dip(dyed: Bands, folds: Folding, depth: Depth) -> Bands {
+  var darker = dyed
+  for i, level in folds.levels {
+    if level < depth { darker[i] = min(dyed[i] + 1, darkest) }
+  }
+
+  darker
+}
