@@ -2,7 +2,7 @@ import ./orders
 import ./patterns { Pattern }
 
 fn afternoon_with(wanted: [Pattern]) -> Afternoon {
-  Afternoon.new(wanted.map(pattern => Order { customer: :amina, pattern }))
+  Afternoon.new(wanted.map(pattern => Order { customer: :amina, design: :named(pattern) }))
 }
 
 fn Afternoon.wait(edit self, ticks: Int) {
@@ -17,7 +17,8 @@ test "a cloth is sold once it has aired, and the next order takes its rope" {
   expect day.hand_over(:left) fails :still_green
   day.wait(50)
   expect day.hand_over(:left).payment() == 20 and day.earned() == 20
-  expect day.left == Job { order: Order { customer: :amina, pattern: :sash }, cloth: Cloth.new() }
+  expect day.left
+    == Job { order: Order { customer: :amina, design: :named(:sash) }, cloth: Cloth.new() }
 }
 
 test "a rope stays empty once the pile has run out" {

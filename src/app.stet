@@ -50,7 +50,7 @@ pub type App {
   claim if @mode is :asking(sale) {
     @day.job(@side) is some(job)
       and is_sale_of(sale, job.order, job.cloth)
-      and sale.dyed != job.order.pattern.bands
+      and sale.dyed != job.order.design.bands()
       and not is_airing(job.cloth)
   }
   // The crease that's offered can always be folded.
@@ -170,7 +170,7 @@ spec fn App.has_sold_held(self, before: App) -> Bool {
 spec fn App.should_sell(self, command: Command) -> Bool {
   job = @day.job(@side) else return false
   not job.cloth.is_green() and match command {
-    :confirm => @mode is :working and job.cloth.bands() == job.order.pattern.bands
+    :confirm => @mode is :working and job.cloth.bands() == job.order.design.bands()
     :yes => @mode is :asking(_)
     else => false
   }
@@ -180,7 +180,7 @@ spec fn App.should_ask(self) -> Bool {
   job = @day.job(@side) else return false
   @mode is :working | :asking(_)
     and not job.cloth.is_green()
-    and job.cloth.bands() != job.order.pattern.bands
+    and job.cloth.bands() != job.order.design.bands()
 }
 
 // Whether the next digit will fold the cloth, and not dip it. That lasts from `f` until the cloth
@@ -436,7 +436,7 @@ fn App.offer_cloth(edit self) {
   proved require @mode is :working
 
   sale = @day.offer(@side)
-  if sale.dyed == sale.order.pattern.bands { @hand_over(@side) } else { @mode = :asking(sale) }
+  if sale.dyed == sale.order.design.bands() { @hand_over(@side) } else { @mode = :asking(sale) }
 }
 
 fn App.answer(edit self, command: Command) {

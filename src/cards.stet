@@ -35,12 +35,12 @@ pub fn draw(edit frame: Frame, side: Side, rope: Job?, is_held: Bool, palette: C
   order = job.order
   heading = ink(if is_held { paint.gold } else { paint.faded }, on: paper, bold: is_held)
   small_print = ink(paint.faded, on: paper)
-  frame.put(column + 1, surface_row, "{order.customer.title}: {order.pattern.title}", heading)
+  frame.put(column + 1, surface_row, "{order.customer.title}: {order.design.title()}", heading)
   frame.put(column + 1, surface_row + 1, " wants has  pays {order.price()}", small_print)
 
   for index, piece in job.cloth.strips {
     row = surface_row + 2 + index
-    wanted = order.pattern.bands[index]
+    wanted = order.design.bands()[index]
     tint = paint.strip_tint(piece, palette, unshadowed => unshadowed)
     (words, color) = status(piece, wanted)
     frame.put(column + 1, row, paint.strip_letter(index), small_print)

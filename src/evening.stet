@@ -28,7 +28,7 @@ pub fn draw(edit frame: Frame, day: Afternoon, seed: u32, palette: ColorSupport)
 
   for place, sale in day.sales {
     column = place * order_width + 1
-    is_exact = sale.dyed == sale.order.pattern.bands
+    is_exact = sale.dyed == sale.order.design.bands()
     draw_order(edit frame, column, sale.order, palette)
     draw_sample(edit frame, column + sample_width, sale.dyed, palette)
     paid = if is_exact { "{sale.payment()} ✓" } else { "{sale.payment()}" }
@@ -61,7 +61,7 @@ pub fn draw(edit frame: Frame, day: Afternoon, seed: u32, palette: ColorSupport)
 
 fn draw_order(edit frame: Frame, column: Int, order: Order, palette: ColorSupport) {
   frame.put(column, gallery_row - 1, order.customer.title, ink(paint.cream))
-  draw_sample(edit frame, column, order.pattern.bands, palette)
+  draw_sample(edit frame, column, order.design.bands(), palette)
 }
 
 fn draw_sample(edit frame: Frame, column: Int, bands: Bands, palette: ColorSupport) {

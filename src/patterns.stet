@@ -1,5 +1,8 @@
 // The patterns that customers ask for, and the master's way of making each.
+import random
 import ./cloth { Bands, Move }
+import ./dips { Wanted, darkest_wanted }
+import ./folding { strip_count }
 
 // Grade 1 is dyed flat, 2 is reversed, 3 has a fold, 4 has two, and 5 combines them or is dark.
 pub const top_grade = 5
@@ -50,4 +53,44 @@ pub table method(pattern: Pattern) -> List<Move> {
   :night_market  => [:hang(4), :fold(4), :fold(2), :hang(1), :hang(1)]
   :dala_hill     => [:fold(3), :hang(4), :hang(3), :hang(2), :hang(1)]
   :durbar        => [:reverse, :hang(6), :hang(4), :hang(2), :fold(4), :fold(2), :hang(1)]
+}
+
+pub type DipCount = Int where 2 <= it <= 6
+
+// With fewer shades in all, white cloth would be a near miss, and would be paid for.
+const fewest_shades = 4
+pub type NewBands = Wanted where it.sum() >= fewest_shades
+
+// What a customer can ask for. A new pattern comes with the fewest dips that make it.
+pub type Design = named(Pattern) | new(NewBands, DipCount)
+
+pub fn Design.bands(self) -> Wanted {
+  match self {
+    :named(pattern) => pattern.bands
+    :new(bands, _) => bands
+  }
+}
+
+pub fn Design.title(self) -> Text {
+  match self {
+    :named(pattern) => pattern.title
+    :new(_, count) => "{count} dips"
+  }
+}
+
+// Returns `size` different new patterns, which each take `count` dips at the fewest. Even of two
+// dips, which are the rarest, there are hundreds.
+pub fn invent(seed: Int, count: DipCount, size: Size) -> List<Design> {
+  var rng = random.stream(seed, count), found = List<Design>()
+  while found.size < size {
+    var bands: Bands = [0; strip_count]
+    for i in 0..strip_count { bands[i] = rng.between(0, darkest_wanted) }
+    if dips.fewest([0; strip_count], bands) == u8(count)
+        and bands.sum() >= fewest_shades
+        and Pattern.all.all(pattern => pattern.bands != bands) {
+      found.push_unique(:new(bands, count))
+    }
+  }
+
+  found
 }

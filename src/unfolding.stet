@@ -17,7 +17,7 @@ const cloth_rows = strip_count * rows_per_strip
 
 pub fn draw(edit frame: Frame, sale: Sale, ticks: Int, is_sunset: Bool, palette: ColorSupport) {
   order = sale.order
-  heading = "{order.pattern.title}, for {order.customer.title}"
+  heading = "{order.design.title()}, for {order.customer.title}"
   if is_sunset {
     paint.centered(edit frame, 0, "The sun has set.", ink(paint.coral))
   }
@@ -29,7 +29,7 @@ pub fn draw(edit frame: Frame, sale: Sale, ticks: Int, is_sunset: Bool, palette:
   rows_let_down = cloth_rows * ticks / ticks_to_unfold
   for down in 0..cloth_rows {
     index = down / rows_per_strip
-    (wanted, dyed) = (order.pattern.bands[index], sale.dyed[index])
+    (wanted, dyed) = (order.design.bands()[index], sale.dyed[index])
     is_labeled = down % rows_per_strip == 0
     row = top_row + down
     draw_band(edit frame, wanted_column, row, wanted, is_labeled, palette)

@@ -135,8 +135,9 @@ fn draw_yard(edit frame: Frame, state: App, palette: ColorSupport) {
 
   if warning(state) is some(text) {
     paint.centered(edit frame, 21, text, ink(paint.coral, bold: true))
-  } else if state.is_hint_shown and state.day.job(state.side) is some(job) {
-    paint.centered(edit frame, 21, hint(job.order.pattern), ink(paint.cream))
+  } else if state.is_hint_shown
+      and state.day.job(state.side)?.order.design is some(:named(pattern)) {
+    paint.centered(edit frame, 21, hint(pattern), ink(paint.cream))
   }
 }
 

@@ -12,7 +12,7 @@ const right = "\x1b[C"
 type Player { state: App, session: ui.Session, palette: ColorSupport = :true_color }
 
 fn Player.at_pit(wanted: [Pattern] = [:wet_hem, :river, :sash]) -> Player {
-  Player.with_pile(wanted.map(pattern => Order { customer: :amina, pattern }))
+  Player.with_pile(wanted.map(pattern => Order { customer: :amina, design: :named(pattern) }))
 }
 
 fn Player.with_pile(pile: List<Order>) -> Player {
@@ -397,8 +397,8 @@ fn Player.follow(edit self, method: [Move]) {
 }
 
 fn Player.finish_pile(edit self) {
-  while @state.day.job(@state.side) is some(job) {
-    @follow(patterns.method(job.order.pattern))
+  while @state.day.job(@state.side)?.order.design is some(:named(pattern)) {
+    @follow(patterns.method(pattern))
     @press("\r\r\r")
   }
 }
@@ -505,7 +505,7 @@ test "h gives the master's method for the cloth in hand" {
 
 test "every order's name and hint fit on the screen" {
   pattern = each(Pattern.all)
-  var player = Player.with_pile([Order { customer: :danladi, pattern }])
+  var player = Player.with_pile([Order { customer: :danladi, design: :named(pattern) }])
   player.press("h")
   expect player.screen().contains("Danladi: {pattern.title}")
   expect player.screen().contains(hint(pattern))
@@ -624,7 +624,7 @@ test "the screen shows both cloths as they are, however they're folded" (turns: 
         letter = "abcdefgh"[i..i + 1]
         expect rows[10 + job.cloth.depth - job.cloth.folding.levels[i]].contains(letter)
         expect card_line(screen, side, i)
-          .starts_with("{letter} {job.order.pattern.bands[i]} {piece.shade}")
+          .starts_with("{letter} {job.order.design.bands()[i]} {piece.shade}")
       }
     }
 
@@ -827,7 +827,7 @@ test "with 256 colors, a strip is green or its own shade, wherever it hangs" (tu
           on_card == samples[piece.shade]
         }
 
-        expect cells[13 + i][card_start + 3] == samples[job.order.pattern.bands[i]]
+        expect cells[13 + i][card_start + 3] == samples[job.order.design.bands()[i]]
 
         row = cells[10 + job.cloth.depth - job.cloth.folding.levels[i]][pit_start..pit_start + 15]
         label = row.first_where(cell => cell.char == Char("abcdefgh"[i])) else panic("it's hidden")
