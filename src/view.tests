@@ -1,15 +1,13 @@
-// A Session runs the view with no terminal.
 import ./cloth { Move }
 import ./looks { Cell, gets_clearly_darker, on_xterm }
 import ./orders { Order }
 import ./patterns { Pattern }
+import ./playing { Player }
 
 const up = "\x1b[A"
 const down = "\x1b[B"
 const left = "\x1b[D"
 const right = "\x1b[C"
-
-type Player { state: App, session: ui.Session, palette: ColorSupport = :true_color }
 
 fn Player.at_pit(wanted: [Pattern] = [:wet_hem, :river, :sash]) -> Player {
   Player.with_pile(wanted.map(pattern => Order { customer: :amina, design: :named(pattern) }))
@@ -24,42 +22,6 @@ fn Player.with_pile(pile: List<Order>) -> Player {
 // Its first order is Jummai's "First rain".
 fn Player.in_pile_7(palette: ColorSupport = :true_color) -> Player {
   Player { ..Player.with_pile(orders.deal_pile(7)), palette }
-}
-
-fn Player.frame(edit self) -> Frame {
-  @session.render((edit provider) => with ui.View = edit provider { show(edit @state, @palette) })
-}
-
-fn Player.screen(edit self) -> Text { @frame().text() }
-
-fn Player.press(edit self, keys: Str) {
-  @session.send_keys(keys)
-  _ = @screen()
-}
-
-fn Player.resize(edit self, size: (Int, Int)) {
-  @session.resize(size)
-  _ = @screen()
-}
-
-fn Player.wait(edit self, time: Duration) {
-  for _ in 0..time.ms() / 100 {
-    @session.advance(100ms)
-    _ = @screen()
-  }
-}
-
-// Like `wait`, but quick, since it draws only the last frame.
-fn Player.skip(edit self, time: Duration) {
-  for _ in 0..time.ms() / 100 { @state.tick() }
-  _ = @screen()
-}
-
-fn Player.dip(edit self, depth: Int) {
-  @press("{depth}")
-  @skip(3s)
-  @press(" ")
-  @skip(5s)
 }
 
 fn Player.card_line(edit self, index: Int) -> Text { card_line(@screen(), :left, index) }
