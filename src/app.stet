@@ -3,6 +3,7 @@ import ./afternoon { Afternoon, Job, Refusal, Sale, Side, copies_of, keeps_order
 import ./cloth { Cloth, Depth, Move }
 import ./folding { strip_count }
 import ./orders { Order }
+import ./week { Week }
 
 // How many ticks it takes to let a finished cloth down in front of its customer.
 pub const ticks_to_unfold = 16
@@ -32,10 +33,13 @@ pub type Mode =
   | asking(Sale)           // whether to hand over a cloth that isn't right
   | unfolding(Sale, ticks: UnfoldingTicks)
   | evening
+  | ledger
 
 pub type App {
-  // The number that the pile was dealt from.
+  // The number that the pile or the week was dealt from.
   pub readonly seed: u32,
+  // This is none for an afternoon that's played by itself.
+  pub readonly week: Week? = none,
   pub readonly day: Afternoon,
   pub readonly mode: Mode = :reading(none),
   // The rope that the player is holding.
@@ -45,7 +49,9 @@ pub type App {
   pub readonly is_hint_shown: Bool = false,
   pub readonly has_quit: Bool = false,
 }
-  claim if @day.is_sunset() { @mode is :unfolding(_, _) | :reading(some(_)) | :evening }
+  claim if @day.is_sunset() {
+    @mode is :unfolding(_, _) | :reading(some(_)) | :evening | :ledger
+  }
   // The clock runs during a question, but the price that it quotes can't go stale.
   claim if @mode is :asking(sale) {
     @day.job(@side) is some(job)
@@ -58,8 +64,9 @@ pub type App {
     @day.job(@side) is some(job) and 0 < flap < job.cloth.folding.height
   }
   claim if @mode is :unfolding(sale, _) | :reading(some(sale)) { @day.sales.last() == sale }
-  claim if @mode is :evening { @day.left is none and @day.right is none }
-  claim if @mode is :evening { @day.is_sunset() or @day.pile.is_empty() }
+  claim if @mode is :evening | :ledger { @day.left is none and @day.right is none }
+  claim if @mode is :evening | :ledger { @day.is_sunset() or @day.pile.is_empty() }
+  claim if @mode is :ledger { @week?.day_number() == 5 }
   claim every pub method {
     if old @is_refusal_true() { @is_refusal_true() }
   }
@@ -84,6 +91,10 @@ spec fn is_airing(piece: Cloth) -> Bool {
 
 pub fn App.new(seed: u32) -> App { App.with_pile(orders.deal_pile(seed), seed) }
 
+pub fn App.new_week(seed: u32) -> App {
+  App { seed, week: Week.new(), day: Afternoon.new(orders.deal_day(seed, 1)) }
+}
+
 pub fn App.with_pile(take pile: List<Order>, seed: u32 = 0) -> App {
   claim every order: Order { copies_of(order, result.day) == (old pile).count_of(order) }
   claim result.day.ticks == 0 and result.day.sales.is_empty() and result.refusal is none
@@ -103,7 +114,7 @@ pub fn App.tick(edit self) {
   claim never panics
   claim keeps_orders(@day, old @day) and @day.pile == old @day.pile
   claim if not old @is_at_pit() { @day == old @day }
-  claim if old @mode is :reading(_) | :evening { self == old self }
+  claim if old @mode is :reading(_) | :evening | :ledger { self == old self }
   claim if old @mode is :unfolding(sale, ticks) {
     @mode is :unfolding(shown, later) and shown == sale and later == min(ticks + 1, ticks_to_unfold)
   }
@@ -154,7 +165,7 @@ pub fn App.tick(edit self) {
       if @day.is_sunset() { @mode = carry_on(edit @day) }
     }
     :unfolding(sale, ticks) => @mode = :unfolding(sale, min(ticks + 1, ticks_to_unfold))
-    :reading(_) | :evening => {}
+    :reading(_) | :evening | :ledger => {}
   }
 }
 
@@ -222,7 +233,7 @@ spec fn App.cloth_after(self, command: Command, held: Cloth) -> Cloth {
 
 pub fn App.handle(edit self, command: Command) {
   spec before = old self
-  spec is_new_day = before.mode is :evening and command is :again
+  spec is_new_day = before.mode is :evening and command is :again and before.week?.day_number() != 5
   spec is_daylight = not before.day.is_sunset()
 
   claim never panics
@@ -278,17 +289,17 @@ pub fn App.handle(edit self, command: Command) {
         before.mode
       }
   } else {
-    (@mode is :reading(_)) == (before.mode is not :evening and command is :pause | :quit)
+    (@mode is :reading(_)) == (before.mode is not :evening | :ledger and command is :pause | :quit)
       and if @mode is :reading(waiting) { (waiting is none) == before.is_at_pit() }
   }
 
   claim if not before.has_quit {
-    @has_quit == (command is :quit and before.mode is :reading(_) | :evening)
+    @has_quit == (command is :quit and before.mode is :reading(_) | :evening | :ledger)
   }
 
   // From any screen, quitting or pausing leads to one where the sun waits and one more `q` quits.
   claim if command is :quit or (command is :pause and before.mode is not :reading(_)) {
-    @mode is :reading(_) | :evening
+    @mode is :reading(_) | :evening | :ledger
   }
 
   // Once a customer has seen the whole cloth, Enter moves on to whatever is left.
@@ -345,10 +356,27 @@ fn App.obey(edit self, command: Command) {
       else => {}
     }
     :evening => match command {
-      :again => self = App { ..App.new(@seed +% 1), mode: :working }
+      :again => @leave_evening()
       :quit => @has_quit = true
       else => {}
     }
+    :ledger => if command is :quit { @has_quit = true }
+  }
+}
+
+fn App.leave_evening(edit self) {
+  proved require @mode is :evening
+
+  this_week = @week else {
+    self = App { ..App.new(@seed +% 1), mode: :working }
+    return
+  }
+
+  if this_week.after(@day) is some(tomorrow) {
+    pile = orders.deal_day(@seed, tomorrow.day_number())
+    self = App { ..self, week: tomorrow, day: Afternoon.new(pile), mode: :working, side: :left }
+  } else {
+    @mode = :ledger
   }
 }
 

@@ -6,12 +6,13 @@ import ./cloth { Bands }
 import ./orders { Order }
 import ./paint { ink }
 import ./sky
+import ./week { Account, Week }
 
 const gallery_row = 7
 const order_width = 8
 const sample_width = 3
 
-pub fn draw(edit frame: Frame, day: Afternoon, seed: u32, palette: ColorSupport) {
+pub fn draw(edit frame: Frame, day: Afternoon, seed: u32, in_week: Week?, palette: ColorSupport) {
   heading = if day.is_sunset() {
     "The sun has set on the pits of Kano"
   } else {
@@ -19,10 +20,16 @@ pub fn draw(edit frame: Frame, day: Afternoon, seed: u32, palette: ColorSupport)
   }
 
   paint.centered(edit frame, 1, heading, ink(paint.gold, bold: true))
+  source = if in_week is some(this_week) {
+    "day {this_week.day_number()} of week {seed}"
+  } else {
+    "pile {seed}"
+  }
+
   paint.centered(
     edit frame,
     3,
-    "Each order from pile {seed}, and your cloth on its right",
+    "Each order from {source}, and your cloth on its right",
     ink(paint.faded),
   )
 
@@ -45,12 +52,12 @@ pub fn draw(edit frame: Frame, day: Afternoon, seed: u32, palette: ColorSupport)
   }
 
   worth = day.sales.sum(sale => sale.order.price()) + day.pile.sum(order => order.price())
-  paint.centered(
-    edit frame,
-    19,
-    "You earned {day.earned()} of {worth} cowries.",
-    ink(paint.gold, bold: true),
-  )
+  var money = "You earned {day.earned()} of {worth} cowries."
+  if in_week is some(this_week) {
+    money.add(" You spent {Account.of(day).spending}, and your purse is {this_week.purse(day)}.")
+  }
+
+  paint.centered(edit frame, 19, money, ink(paint.gold, bold: true))
   paint.centered(
     edit frame,
     20,

@@ -7,13 +7,16 @@ import ./app { App, Command, Mode }
 import ./cards
 import ./cloth { Depth }
 import ./evening
+import ./ledger
 import ./lesson
+import ./orders { last_day }
 import ./paint { ink, stage_columns, stage_rows }
 import ./patterns { Pattern }
 import ./pit
 import ./sky
 import ./strip { tick_time }
 import ./unfolding
+import ./week { Week }
 
 // This runs again after every key or timer, so the state changes only inside a handler.
 pub fn show(edit state: App, palette: ColorSupport) {
@@ -112,10 +115,11 @@ fn stage(state: App, palette: ColorSupport) -> Frame {
     :working | :creasing(_) | :asking(_) => draw_yard(edit frame, state, palette)
     :unfolding(sale, ticks) =>
       unfolding.draw(edit frame, sale, ticks, state.day.is_sunset(), palette)
-    :evening => evening.draw(edit frame, state.day, state.seed, palette)
+    :evening => evening.draw(edit frame, state.day, state.seed, state.week, palette)
+    :ledger => ledger.draw(edit frame, state.week else panic("only a week has a ledger"), state.day)
   }
 
-  keys = keys_for(state.mode)
+  keys = keys_for(state)
   for i, line in keys { paint.key_help(edit frame, stage_rows - keys.size + i, line) }
   frame
 }
@@ -123,7 +127,7 @@ fn stage(state: App, palette: ColorSupport) -> Frame {
 fn draw_yard(edit frame: Frame, state: App, palette: ColorSupport) {
   backdrop = sky.colors(state.day.ticks)
   sky.draw(edit frame, state.day.ticks, backdrop)
-  draw_header(edit frame, state.day)
+  draw_header(edit frame, state.day, state.week)
   pit.draw(edit frame, state.day, state.side, backdrop, palette)
   for side in Side.all {
     cards.draw(edit frame, side, state.day.job(side), side == state.side, palette)
@@ -158,10 +162,16 @@ fn warning(state: App) -> Text? {
   "It's {off} off, and would earn {sale.payment()} of {sale.order.price()} cowries."
 }
 
-fn draw_header(edit frame: Frame, day: Afternoon) {
+fn draw_header(edit frame: Frame, day: Afternoon, in_week: Week?) {
   paint.fill(edit frame, 0, 0, stage_columns, paint.night)
   frame.put(1, 0, "{day.pile.size} more in the pile", ink(paint.cream))
-  paint.centered(edit frame, 0, "{day.earned()} cowries", ink(paint.gold, bold: true))
+  money = if in_week is some(this_week) {
+    "Day {this_week.day_number()} of {last_day}, earned {day.earned()}, purse {this_week.purse(day)}"
+  } else {
+    "{day.earned()} cowries"
+  }
+
+  paint.centered(edit frame, 0, money, ink(paint.gold, bold: true))
 
   is_late = day.ticks >= afternoon.sunset_tick * 9 / 10
   clock = "{sky.time_of_day(day.ticks)}, sunset at 6"
@@ -169,8 +179,8 @@ fn draw_header(edit frame: Frame, day: Afternoon) {
   frame.put(stage_columns - 1 - clock.size, 0, clock, style)
 }
 
-fn keys_for(mode: Mode) -> List<Text> {
-  match mode {
+fn keys_for(state: App) -> List<Text> {
+  match state.mode {
     :reading(none) => ["[Enter] go to the pit  [q] quit", "The sun waits while you read."]
     :reading(some(_)) => ["[Enter] go back  [q] quit", "Your customer waits while you read."]
     :working => [
@@ -180,13 +190,16 @@ fn keys_for(mode: Mode) -> List<Text> {
     :creasing(_) => ["[↑↓] move the crease  [f] fold here  [1-7] fold up that many  [Esc] cancel"]
     :asking(_) => ["[y] hand it over anyway  [Esc] keep working"]
     :unfolding(_, _) => ["[Enter] carry on"]
-    :evening => ["[n] another afternoon  [q] quit"]
+    :evening if state.week is none => ["[n] another afternoon  [q] quit"]
+    :evening if state.week?.day_number() == last_day => ["[n] the week's ledger  [q] quit"]
+    :evening => ["[n] next day  [q] quit"]
+    :ledger => ["[q] quit"]
   }
 }
 
 table how_to_quit(mode: Mode) -> Str {
-  :reading(_) or :evening => "Press q to quit."
-  else                    => "Press q twice to quit."
+  :reading(_) or :evening or :ledger => "Press q to quit."
+  else                               => "Press q twice to quit."
 }
 
 table explain(refusal: Refusal) -> Str {

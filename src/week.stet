@@ -1,0 +1,41 @@
+// A week of afternoons: the accounts of the days that are over, the purse, and what it wins.
+import ./afternoon { Afternoon }
+import ./orders { DayNumber, last_day }
+
+pub const first_purse = 20
+pub const purse_for_journeyman = 1800
+pub const purse_for_pit = 3000
+
+pub data Account { takings: Size, spending: Size, exact_cloths: Size }
+
+pub fn Account.of(day: Afternoon) -> Account {
+  exact_cloths = day.sales.count(sale => sale.dyed == sale.order.design.bands())
+  Account { takings: day.earned(), spending: 0, exact_cloths }
+}
+
+// Today isn't among the past days, even once it's evening.
+pub type Week { pub readonly past: List<Account> = [] }
+  claim @past.size < last_day
+
+pub fn Week.new() -> Week { Week {} }
+
+pub fn Week.day_number(self) -> DayNumber { @past.size + 1 }
+
+pub fn Week.purse(self, today: Afternoon) -> Int { @carried_over() + today.earned() }
+
+fn Week.carried_over(self) -> Int { first_purse + @past.sum(day => day.takings - day.spending) }
+
+// Returns the week as it is the next morning, or none after its last day.
+pub fn Week.after(self, today: Afternoon) -> Week? {
+  if @day_number() == last_day { return none }
+  Week { past: @past + [Account.of(today)] }
+}
+
+pub type Future = apprentice | journeyman | own_pit
+
+pub fn future(purse: Int) -> Future {
+  claim (result is :own_pit) == (purse >= 3000) and (result is :apprentice) == (purse < 1800)
+
+  if purse >= purse_for_pit { return :own_pit }
+  if purse >= purse_for_journeyman { :journeyman } else { :apprentice }
+}
