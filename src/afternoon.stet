@@ -1,4 +1,5 @@
 // One afternoon at the pit: two ropes, the pile of orders and the time until sunset.
+import ./advice { dips_left }
 import ./cloth { Bands, Cloth, Move }
 import ./folding { strip_count }
 import ./orders { Order }
@@ -18,18 +19,44 @@ pub fn Side.other(self) -> Side {
   if self is :left { :right } else { :left }
 }
 
-pub data Job { order: Order, cloth: Cloth }
+pub type AdviceState = unpaid | shown | hidden
+
+pub data Job { order: Order, cloth: Cloth, advice: AdviceState = :unpaid }
 pub data Sale { order: Order, dyed: Bands }
 
 pub fn Sale.payment(self) -> Int { @order.payment(@dyed) }
 
-pub type Refusal = after_sunset | empty_rope | too_short | pit_full | still_green
+// Returns none if no dips can make the cloth exact.
+pub fn Job.dips_left(self) -> u8? { dips_left(@cloth, @order.design.bands()) }
+
+pub type Purchase = | advice(Order)
+
+pub fn Purchase.cost(self) -> Int {
+  claim match self {
+    :advice(order) => 5 * result == order.price()
+  }
+
+  match self {
+    :advice(order) => order.price() / 5
+  }
+}
+
+pub type Refusal =
+  | after_sunset
+  | empty_rope
+  | too_short
+  | pit_full
+  | still_green
+  | too_dear(cost: Int)
+  | needs_no_dips
+  | spoiled
 
 pub type Afternoon {
   pub readonly pile: List<Order>,
   pub readonly left: Job? = none,
   pub readonly right: Job? = none,
   pub readonly sales: List<Sale> = [],
+  pub readonly purchases: List<Purchase> = [],
   pub readonly ticks: Int where 0 <= it <= sunset_tick = 0,
 }
   claim room_taken(@left) + room_taken(@right) <= pit_room
@@ -104,6 +131,8 @@ pub fn Afternoon.earned(self) -> Int {
 
   @sales.sum(sale => sale.payment())
 }
+
+pub fn Afternoon.spent(self) -> Int { @purchases.sum(purchase => purchase.cost()) }
 
 // Whether a rope still has the same order, with no strip lighter than it was.
 spec fn is_no_lighter(now: Job?, before: Job?) -> Bool {
@@ -216,4 +245,21 @@ pub fn Afternoon.hand_over(edit self, side: Side) -> Sale {
   @sales.push(sale)
   @set_job(side, next)
   sale
+}
+
+// Buys and shows the advice for this rope's order. If that's been paid for, it's hidden or shown.
+pub fn Afternoon.ask_advice(edit self, side: Side, purse: Int) {
+  job = @job(side) else fail Refusal.empty_rope
+  if job.advice is :unpaid {
+    left = job.dips_left() else fail Refusal.spoiled
+    if left == 0 { fail Refusal.needs_no_dips }
+    check_purse(purse, :advice(job.order))
+    @purchases.push(:advice(job.order))
+  }
+
+  @set_job(side, Job { ..job, advice: if job.advice is :shown { :hidden } else { :shown } })
+}
+
+fn check_purse(purse: Int, purchase: Purchase) {
+  if purchase.cost() > purse { fail Refusal.too_dear(purchase.cost()) }
 }

@@ -80,6 +80,9 @@ spec fn App.is_refusal_true(self) -> Bool {
     :too_short => @day.job(@side) is not none
     :pit_full => @day.job(@side.other()) is some(job) and job.cloth.depth > 0
     :still_green => @day.job(@side) is some(job) and job.cloth.is_green()
+    :too_dear(cost) => @week is some(this_week) and cost > this_week.purse(@day)
+    :needs_no_dips => @day.job(@side) is some(job) and job.dips_left() == 0
+    :spoiled => @day.job(@side) is some(job) and job.dips_left() is none
   }
 }
 
@@ -156,9 +159,7 @@ pub fn App.tick(edit self) {
   match @mode {
     :working | :creasing(_) | :asking(_) => {
       @day.tick()
-      if @refusal is some(:still_green)
-          and @day.job(@side) is some(job)
-          and not job.cloth.is_green() {
+      if @refusal is some(reason) and @day.job(@side) is some(job) and has_lapsed(reason, job) {
         @refusal = none
       }
 
@@ -166,6 +167,16 @@ pub fn App.tick(edit self) {
     }
     :unfolding(sale, ticks) => @mode = :unfolding(sale, min(ticks + 1, ticks_to_unfold))
     :reading(_) | :evening | :ledger => {}
+  }
+}
+
+// Whether soaking or airing has made a refusal untrue of the held cloth.
+fn has_lapsed(reason: Refusal, held: Job) -> Bool {
+  match reason {
+    :still_green => not held.cloth.is_green()
+    :needs_no_dips => held.dips_left() != 0
+    :spoiled => held.dips_left() is not none
+    :after_sunset | :empty_rope | :too_short | :pit_full | :too_dear(_) => false
   }
 }
 
@@ -393,6 +404,7 @@ fn App.work(edit self, command: Command) {
     :reverse => @move(:reverse)
     :unfold => @move(:unfold)
     :confirm => @offer_cloth()
+    :hint if @week is some(this_week) => @day.ask_advice(@side, this_week.purse(@day))
     :hint => @is_hint_shown = not @is_hint_shown
     // The key for quitting is next to the digits, so it only pauses at first.
     :pause | :quit => @mode = :reading(none)

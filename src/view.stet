@@ -2,10 +2,11 @@
 import colors { ColorSupport }
 import extra/term_ui as ui
 import extra/tui { Frame, Key }
-import ./afternoon { Afternoon, Refusal, Side }
+import ./advice { Advice, advise }
+import ./afternoon { Afternoon, Job, Purchase, Refusal, Side }
 import ./app { App, Command, Mode }
 import ./cards
-import ./cloth { Depth }
+import ./cloth { Cloth, Depth, Move }
 import ./evening
 import ./ledger
 import ./lesson
@@ -139,24 +140,51 @@ fn draw_yard(edit frame: Frame, state: App, palette: ColorSupport) {
 
   if warning(state) is some(text) {
     paint.centered(edit frame, 21, text, ink(paint.coral, bold: true))
-  } else if state.is_hint_shown
-      and state.day.job(state.side)?.order.design is some(:named(pattern)) {
-    paint.centered(edit frame, 21, hint(pattern), ink(paint.cream))
+  } else if guidance(state) is some(text) {
+    paint.centered(edit frame, 21, text, ink(paint.cream))
   }
 }
 
+// The advice or the hint for the held cloth, if the player has asked for it.
+fn guidance(state: App) -> Text? {
+  job = try state.day.job(state.side)
+  if job.advice is :shown {
+    return word_advice(advise(job.cloth, job.order.design.bands()), job.cloth)
+  }
+
+  if state.is_hint_shown and job.order.design is :named(pattern) { hint(pattern) } else { none }
+}
+
 fn hint(pattern: Pattern) -> Text {
-  steps = patterns.method(pattern).map(move => match move {
+  "From white: {patterns.method(pattern).map(word_move).join(", ")}. Air each dip."
+}
+
+fn word_advice(given: Advice, piece: Cloth) -> Text {
+  airing = if piece.is_green() { "Air first. " } else { "" }
+  match given {
+    :spoiled => explain(:spoiled)
+    :finished => "{airing}{explain(:needs_no_dips)}"
+    :next(dip) => {
+      moves = dip.route.moves.map(move => "{word_move(move)}, ").join("")
+      "{airing}{Int(dip.left).with_noun("dip", "dips")} left. Next: {moves}dip at {dip.depth}."
+    }
+  }
+}
+
+fn word_move(move: Move) -> Text {
+  match move {
     :hang(depth) => "dip {depth}"
     :fold(flap) => "fold {flap}"
     :reverse => "reverse"
     :unfold => "unfold"
-  })
-
-  "From white: {steps.join(", ")}. Air each dip."
+  }
 }
 
 fn warning(state: App) -> Text? {
+  if state.refusal is some(:needs_no_dips) and state.day.job(state.side) is some(job) {
+    return word_advice(:finished, job.cloth)
+  }
+
   :asking(sale) = state.mode else return explain(try state.refusal)
   off = sale.order.shades_off(sale.dyed).with_noun("shade", "shades")
   "It's {off} off, and would earn {sale.payment()} of {sale.order.price()} cowries."
@@ -185,7 +213,11 @@ fn keys_for(state: App) -> List<Text> {
     :reading(some(_)) => ["[Enter] go back  [q] quit", "Your customer waits while you read."]
     :working => [
       "[←→] rope  [↑↓ 1-8] dip  [Space] lift  [f] fold  [r] reverse  [u] unfold",
-      "[Enter] hand over  [h] hint  [p] pause and help  [q] quit",
+      if state.week is none {
+        "[Enter] hand over  [h] hint  [p] pause and help  [q] quit"
+      } else {
+        "[Enter] hand over  {keys_for_buying(state.day.job(state.side))}  [p] pause, help  [q] quit"
+      },
     ]
     :creasing(_) => ["[↑↓] move the crease  [f] fold here  [1-7] fold up that many  [Esc] cancel"]
     :asking(_) => ["[y] hand it over anyway  [Esc] keep working"]
@@ -197,15 +229,31 @@ fn keys_for(state: App) -> List<Text> {
   }
 }
 
+fn keys_for_buying(held: Job?) -> Text {
+  job = held else return "[h] advice"
+  offer = match job.advice {
+    :unpaid => "advice for {Purchase.advice(job.order).cost()}"
+    :shown => "hide advice"
+    :hidden => "show advice"
+  }
+
+  "[h] {offer}"
+}
+
 table how_to_quit(mode: Mode) -> Str {
   :reading(_) or :evening or :ledger => "Press q to quit."
   else                               => "Press q twice to quit."
 }
 
-table explain(refusal: Refusal) -> Str {
-  :after_sunset => "The sun has set."
-  :empty_rope   => "There's no cloth on this rope."
-  :too_short    => "The cloth is too short for that."
-  :pit_full     => "There's no room in the pit. Raise the other cloth first."
-  :still_green  => "This cloth is still green. Let it air until it's blue."
+fn explain(refusal: Refusal) -> Text {
+  match refusal {
+    :after_sunset => "The sun has set."
+    :empty_rope => "There's no cloth on this rope."
+    :too_short => "The cloth is too short for that."
+    :pit_full => "There's no room in the pit. Raise the other cloth first."
+    :still_green => "This cloth is still green. Let it air until it's blue."
+    :too_dear(cost) => "That costs {cost} cowries, and you can't afford it."
+    :needs_no_dips => "This cloth needs no more dips."
+    :spoiled => "No dips can make this cloth exact."
+  }
 }

@@ -10,7 +10,7 @@ pub data Account { takings: Size, spending: Size, exact_cloths: Size }
 
 pub fn Account.of(day: Afternoon) -> Account {
   exact_cloths = day.sales.count(sale => sale.dyed == sale.order.design.bands())
-  Account { takings: day.earned(), spending: 0, exact_cloths }
+  Account { takings: day.earned(), spending: day.spent(), exact_cloths }
 }
 
 // Today isn't among the past days, even once it's evening.
@@ -21,7 +21,9 @@ pub fn Week.new() -> Week { Week {} }
 
 pub fn Week.day_number(self) -> DayNumber { @past.size + 1 }
 
-pub fn Week.purse(self, today: Afternoon) -> Int { @carried_over() + today.earned() }
+pub fn Week.purse(self, today: Afternoon) -> Int {
+  @carried_over() + today.earned() - today.spent()
+}
 
 fn Week.carried_over(self) -> Int { first_purse + @past.sum(day => day.takings - day.spending) }
 
