@@ -29,15 +29,17 @@ pub fn Sale.payment(self) -> Int { @order.payment(@dyed) }
 // Returns none if no dips can make the cloth exact.
 pub fn Job.dips_left(self) -> u8? { dips_left(@cloth, @order.design.bands()) }
 
-pub type Purchase = | advice(Order)
+pub type Purchase = advice(Order) | fresh_cloth
 
 pub fn Purchase.cost(self) -> Int {
   claim match self {
     :advice(order) => 5 * result == order.price()
+    :fresh_cloth => result == 10
   }
 
   match self {
     :advice(order) => order.price() / 5
+    :fresh_cloth => 10
   }
 }
 
@@ -50,6 +52,7 @@ pub type Refusal =
   | too_dear(cost: Int)
   | needs_no_dips
   | spoiled
+  | still_white
 
 pub type Afternoon {
   pub readonly pile: List<Order>,
@@ -258,6 +261,19 @@ pub fn Afternoon.ask_advice(edit self, side: Side, purse: Int) {
   }
 
   @set_job(side, Job { ..job, advice: if job.advice is :shown { :hidden } else { :shown } })
+}
+
+// Fails if this rope's cloth can't be replaced.
+pub fn Afternoon.check_fresh_cloth(self, side: Side, purse: Int) {
+  job = @job(side) else fail Refusal.empty_rope
+  if job.cloth.is_white() { fail Refusal.still_white }
+  check_purse(purse, :fresh_cloth)
+}
+
+pub fn Afternoon.buy_fresh_cloth(edit self, side: Side, purse: Int) {
+  @check_fresh_cloth(side, purse)
+  @purchases.push(:fresh_cloth)
+  @set_job(side, @job(side).map(job => Job { ..job, cloth: Cloth.new() }))
 }
 
 fn check_purse(purse: Int, purchase: Purchase) {

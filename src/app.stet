@@ -22,6 +22,7 @@ pub type Command =
   | yes
   | again
   | hint
+  | discard
   | pause
   | cancel
   | quit
@@ -31,6 +32,7 @@ pub type Mode =
   | working
   | creasing(flap: Depth)  // choosing how many levels to fold up
   | asking(Sale)           // whether to hand over a cloth that isn't right
+  | discarding             // whether to throw the held cloth away and buy a fresh one
   | unfolding(Sale, ticks: UnfoldingTicks)
   | evening
   | ledger
@@ -66,6 +68,7 @@ pub type App {
   claim if @mode is :unfolding(sale, _) | :reading(some(sale)) { @day.sales.last() == sale }
   claim if @mode is :evening | :ledger { @day.left is none and @day.right is none }
   claim if @mode is :evening | :ledger { @day.is_sunset() or @day.pile.is_empty() }
+  claim if @mode is :discarding { @week is not none }
   claim if @mode is :ledger { @week?.day_number() == 5 }
   claim every pub method {
     if old @is_refusal_true() { @is_refusal_true() }
@@ -83,6 +86,7 @@ spec fn App.is_refusal_true(self) -> Bool {
     :too_dear(cost) => @week is some(this_week) and cost > this_week.purse(@day)
     :needs_no_dips => @day.job(@side) is some(job) and job.dips_left() == 0
     :spoiled => @day.job(@side) is some(job) and job.dips_left() is none
+    :still_white => @day.job(@side) is some(job) and job.cloth.is_white()
   }
 }
 
@@ -105,7 +109,7 @@ pub fn App.with_pile(take pile: List<Order>, seed: u32 = 0) -> App {
   App { seed, day: Afternoon.new(pile) }
 }
 
-spec fn App.is_at_pit(self) -> Bool { @mode is :working | :creasing(_) | :asking(_) }
+spec fn App.is_at_pit(self) -> Bool { @mode is :working | :creasing(_) | :asking(_) | :discarding }
 
 // Whether a sale gives this cloth to this order's customer, with each strip in its original place.
 spec fn is_sale_of(sale: Sale, order: Order, piece: Cloth) -> Bool {
@@ -157,7 +161,7 @@ pub fn App.tick(edit self) {
   }
 
   match @mode {
-    :working | :creasing(_) | :asking(_) => {
+    :working | :creasing(_) | :asking(_) | :discarding => {
       @day.tick()
       if @refusal is some(reason) and @day.job(@side) is some(job) and has_lapsed(reason, job) {
         @refusal = none
@@ -176,6 +180,7 @@ fn has_lapsed(reason: Refusal, held: Job) -> Bool {
     :still_green => not held.cloth.is_green()
     :needs_no_dips => held.dips_left() != 0
     :spoiled => held.dips_left() is not none
+    :still_white => not held.cloth.is_white()
     :after_sunset | :empty_rope | :too_short | :pit_full | :too_dear(_) => false
   }
 }
@@ -200,7 +205,7 @@ spec fn App.should_sell(self, command: Command) -> Bool {
 
 spec fn App.should_ask(self) -> Bool {
   job = @day.job(@side) else return false
-  @mode is :working | :asking(_)
+  @mode is :working | :asking(_) | :discarding
     and not job.cloth.is_green()
     and job.cloth.bands() != job.order.design.bands()
 }
@@ -210,7 +215,7 @@ spec fn App.should_ask(self) -> Bool {
 spec fn App.should_crease(self, command: Command) -> Bool {
   height = @day.job(@side)?.cloth.folding.height else 0
   match (@mode, command) {
-    (:working | :asking(_), :fold) => height > 1
+    (:working | :asking(_) | :discarding, :fold) => height > 1
     (:creasing(_), :up | :down) => true
     (:creasing(_), :number(flap)) => flap >= height
     else => false
@@ -360,6 +365,7 @@ fn App.obey(edit self, command: Command) {
     :working => @work(command)
     :creasing(flap) => @choose_crease(flap, command)
     :asking(_) => @answer(command)
+    :discarding => @answer_discarding(command)
     :unfolding(sale, ticks) => match command {
       :confirm | :cancel if ticks < ticks_to_unfold => @mode = :unfolding(sale, ticks_to_unfold)
       :confirm | :cancel => @mode = carry_on(edit @day)
@@ -406,6 +412,7 @@ fn App.work(edit self, command: Command) {
     :confirm => @offer_cloth()
     :hint if @week is some(this_week) => @day.ask_advice(@side, this_week.purse(@day))
     :hint => @is_hint_shown = not @is_hint_shown
+    :discard => @offer_fresh_cloth()
     // The key for quitting is next to the digits, so it only pauses at first.
     :pause | :quit => @mode = :reading(none)
     :yes | :again | :cancel => {}
@@ -484,6 +491,22 @@ fn App.answer(edit self, command: Command) {
 
   @mode = :working
   if command is :yes { @hand_over(@side) } else { @work(command) }
+}
+
+fn App.offer_fresh_cloth(edit self) {
+  proved require @mode is :working
+
+  this_week = @week else return
+  @day.check_fresh_cloth(@side, this_week.purse(@day))
+  @mode = :discarding
+}
+
+fn App.answer_discarding(edit self, command: Command) {
+  proved require @mode is :discarding
+
+  this_week = @week else panic("only a week has fresh cloth")
+  @mode = :working
+  if command is :yes { @day.buy_fresh_cloth(@side, this_week.purse(@day)) } else { @work(command) }
 }
 
 fn App.hand_over(edit self, side: Side) {

@@ -68,6 +68,12 @@ pub fn Cloth.is_green(self) -> Bool {
   @strips.any(strip => strip.green > 0)
 }
 
+pub fn Cloth.is_white(self) -> Bool {
+  claim result == every i in 0..strip_count { @strips[i].shade == 0 and @strips[i].green == 0 }
+
+  @bands_when_aired() == [0; strip_count]
+}
+
 // The levels above the crease drop to the bottom, and those below it come up upside down.
 spec fn is_folded_at(now: Folding, before: Folding, flap: Int) -> Bool {
   every i in 0..strip_count {

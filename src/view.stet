@@ -40,11 +40,11 @@ fn show_at_size(edit state: App, columns: Size, rows: Size, palette: ColorSuppor
   claim before App.handle(_, command) { last command_for returned found and found == command }
   claim before App.handle(_, _) { App.handle.calls.size < command_for.calls.size }
   claim if columns >= 80 and rows >= 24 {
-    after command_for(_) returned some(_) { App.handle called }
+    after command_for(_, _) returned some(_) { App.handle called }
   }
 
   // A small terminal passes on `q`, and no other key.
-  claim after command_for(_) returned some(:quit) { App.handle called }
+  claim after command_for(_, _) returned some(:quit) { App.handle called }
   claim before App.handle(_, command) { command is :quit or (columns >= 80 and rows >= 24) }
 
   // At any size, the view ends just when the game has quit, by the rules of App.handle.
@@ -54,7 +54,7 @@ fn show_at_size(edit state: App, columns: Size, rows: Size, palette: ColorSuppor
   is_too_small = columns < stage_columns or rows < stage_rows
   ui.intercept_keys(event => {
     :key(key, :plain) = event else return false
-    command = command_for(key) else return false
+    command = command_for(key, is_week: state.week is not none) else return false
     if not is_too_small or command is :quit { state.handle(command) }
     if state.has_quit { ui.quit() }
     true
@@ -72,7 +72,7 @@ fn show_at_size(edit state: App, columns: Size, rows: Size, palette: ColorSuppor
   })
 }
 
-fn command_for(key: Key) -> Command? {
+fn command_for(key: Key, is_week: Bool) -> Command? {
   // These are the only commands that sell a cloth in daylight.
   claim (result is some(:confirm)) == (key is :enter)
   claim (result is some(:yes)) == (key is :char('y' | 'Y'))
@@ -88,6 +88,7 @@ fn command_for(key: Key) -> Command? {
     :down => :down
     :enter => :confirm
     :escape => :cancel
+    :char('x' | 'X') if is_week => :discard
     :char(char) => command_for_char(char.lower_ascii())
     else => none
   }
@@ -113,7 +114,7 @@ fn stage(state: App, palette: ColorSupport) -> Frame {
   for row in 0..stage_rows { paint.fill(edit frame, 0, row, stage_columns, paint.night) }
   match state.mode {
     :reading(_) => lesson.draw(edit frame, palette)
-    :working | :creasing(_) | :asking(_) => draw_yard(edit frame, state, palette)
+    :working | :creasing(_) | :asking(_) | :discarding => draw_yard(edit frame, state, palette)
     :unfolding(sale, ticks) =>
       unfolding.draw(edit frame, sale, ticks, state.day.is_sunset(), palette)
     :evening => evening.draw(edit frame, state.day, state.seed, state.week, palette)
@@ -181,6 +182,10 @@ fn word_move(move: Move) -> Text {
 }
 
 fn warning(state: App) -> Text? {
+  if state.mode is :discarding {
+    return "Throw this cloth away, and pay {Purchase.fresh_cloth.cost()} cowries for a fresh one?"
+  }
+
   if state.refusal is some(:needs_no_dips) and state.day.job(state.side) is some(job) {
     return word_advice(:finished, job.cloth)
   }
@@ -221,6 +226,7 @@ fn keys_for(state: App) -> List<Text> {
     ]
     :creasing(_) => ["[↑↓] move the crease  [f] fold here  [1-7] fold up that many  [Esc] cancel"]
     :asking(_) => ["[y] hand it over anyway  [Esc] keep working"]
+    :discarding => ["[y] buy a fresh cloth  [Esc] keep this one"]
     :unfolding(_, _) => ["[Enter] carry on"]
     :evening if state.week is none => ["[n] another afternoon  [q] quit"]
     :evening if state.week?.day_number() == last_day => ["[n] the week's ledger  [q] quit"]
@@ -230,14 +236,14 @@ fn keys_for(state: App) -> List<Text> {
 }
 
 fn keys_for_buying(held: Job?) -> Text {
-  job = held else return "[h] advice"
+  job = held else return "[h] advice  [x] fresh cloth"
   offer = match job.advice {
     :unpaid => "advice for {Purchase.advice(job.order).cost()}"
     :shown => "hide advice"
     :hidden => "show advice"
   }
 
-  "[h] {offer}"
+  "[h] {offer}  [x] fresh cloth for {Purchase.fresh_cloth.cost()}"
 }
 
 table how_to_quit(mode: Mode) -> Str {
@@ -255,5 +261,6 @@ fn explain(refusal: Refusal) -> Text {
     :too_dear(cost) => "That costs {cost} cowries, and you can't afford it."
     :needs_no_dips => "This cloth needs no more dips."
     :spoiled => "No dips can make this cloth exact."
+    :still_white => "This cloth is still white, so you don't need a fresh one."
   }
 }
