@@ -1,4 +1,5 @@
 // One afternoon at the pit: two ropes, the pile of orders and the time until sunset.
+import bytes { Bytes }
 import ./advice { dips_left }
 import ./cloth { Bands, Cloth, Move }
 import ./folding { strip_count }
@@ -66,6 +67,8 @@ pub type Afternoon {
   // While there's daylight, no order waits in the pile beside an empty rope.
   claim @ticks == sunset_tick or @pile.is_empty() or (@left is not none and @right is not none)
   claim every pub method { keeps_orders(self, old self) }
+
+pub Afternoon is Bytes
 
 // Whether no order has been lost or doubled, and no sale taken back.
 pub spec fn keeps_orders(now: Afternoon, before: Afternoon) -> Bool {

@@ -2,7 +2,8 @@
 import ./afternoon { Afternoon, Job, Refusal, Sale, Side, copies_of, keeps_orders }
 import ./cloth { Cloth, Depth, Move }
 import ./folding { strip_count }
-import ./orders { Order }
+import ./orders { Order, last_day }
+import ./saved { Place, SavedWeek }
 import ./week { Week }
 
 // How many ticks it takes to let a finished cloth down in front of its customer.
@@ -107,6 +108,42 @@ pub fn App.with_pile(take pile: List<Order>, seed: u32 = 0) -> App {
   claim result.day.ticks == 0 and result.day.sales.is_empty() and result.refusal is none
 
   App { seed, day: Afternoon.new(pile) }
+}
+
+// Returns none unless this is a week.
+pub fn App.to_saved(self) -> SavedWeek? {
+  place: Place = match @mode {
+    :reading(none) | :working | :creasing(_) | :asking(_) | :discarding => :pit
+    :reading(some(_)) | :unfolding(_, _) => :customer
+    :evening => :evening
+    :ledger => :ledger
+  }
+
+  SavedWeek { seed: @seed, week: try @week, day: @day, side: @side, place }
+}
+
+// Returns none if the player couldn't have been at that place at that time.
+pub fn App.reopened(kept: SavedWeek) -> App? {
+  day = kept.day
+  is_day_over = day.left is none and day.right is none
+  mode: Mode = match kept.place {
+    :pit if not day.is_sunset() => :reading(none)
+    :customer => :reading(try day.sales.last())
+    :evening if is_day_over => :evening
+    :ledger if is_day_over and kept.week.day_number() == last_day => :ledger
+    else => return none
+  }
+
+  App { seed: kept.seed, week: kept.week, day, side: kept.side, mode }
+}
+
+// Whether there's been a sale, a purchase, a pause or a new day since `before`. The ledger counts
+// as a new day.
+pub fn App.needs_saving(self, before: App) -> Bool {
+  @day.sales.size != before.day.sales.size
+    or @day.purchases.size != before.day.purchases.size
+    or @week != before.week
+    or (@mode is :reading(_) | :ledger and @mode != before.mode)
 }
 
 spec fn App.is_at_pit(self) -> Bool { @mode is :working | :creasing(_) | :asking(_) | :discarding }

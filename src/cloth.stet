@@ -1,4 +1,5 @@
 // A cloth on its rope: its strips, how they're folded, and how deep the bundle hangs.
+import bytes { Bytes }
 import ./folding { Folding, strip_count }
 import ./strip { Shade, Strip }
 
@@ -22,6 +23,8 @@ pub type Cloth {
   claim every i in 0..strip_count {
     if @folding.levels[i] < @depth { @strips[i].aired == 0 } else { @strips[i].soaked == 0 }
   }
+
+pub Cloth is Bytes
 
 pub fn Cloth.new() -> Cloth {
   claim result.depth == 0 and is_in_original_order(result.folding)

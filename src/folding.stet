@@ -1,5 +1,6 @@
 // How a cloth is folded. The strips are numbered from the top of the flat cloth, and a folding only
 // says which level each one hangs at. Level 0 is the lowest, and so the first to reach the dye.
+import bytes { Bytes }
 
 pub const strip_count = 8
 
@@ -13,6 +14,8 @@ pub type Folding { pub readonly levels: [Level; strip_count], pub readonly heigh
   claim any i in 0..strip_count { @levels[i] == @height - 1 }
   // The cloth is never torn: each strip hangs next to its neighbor, or against it at a crease.
   claim every i in 1..strip_count { -1 <= @levels[i] - @levels[i - 1] <= 1 }
+
+pub Folding is Bytes
 
 pub fn Folding.flat() -> Folding {
   claim result.height == strip_count

@@ -1,5 +1,6 @@
 // How one strip of cloth takes the dye. It turns green as it soaks, and the green turns blue in the
 // air. Time passes in ticks.
+import bytes { Bytes }
 
 pub const tick_time = 100ms
 
@@ -28,6 +29,8 @@ pub type Strip {
   // How long its green has been in the air without a break.
   pub readonly aired: Int where 0 <= it < air_ticks = 0,
 }
+
+pub Strip is Bytes
 
 pub fn Strip.new() -> Strip { Strip {} }
 

@@ -1,4 +1,5 @@
 // A week of afternoons: the accounts of the days that are over, the purse, and what it wins.
+import bytes { Bytes }
 import ./afternoon { Afternoon }
 import ./orders { DayNumber, last_day }
 
@@ -16,6 +17,8 @@ pub fn Account.of(day: Afternoon) -> Account {
 // Today isn't among the past days, even once it's evening.
 pub type Week { pub readonly past: List<Account> = [] }
   claim @past.size < last_day
+
+pub Week is Bytes
 
 pub fn Week.new() -> Week { Week {} }
 

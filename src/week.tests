@@ -2,7 +2,9 @@
 import extra/term_ui as ui
 import ./app { App }
 import ./cloth { Cloth }
+import ./orders { Order }
 import ./playing { Player }
+import ./saved
 
 // In week 7, the left rope has Jummai's "First rain", and the right has Sani's "Morning sky".
 fn Player.in_week(seed: u32 = 7) -> Player {
@@ -309,4 +311,83 @@ test "without a week the hint is free, and x means nothing" {
   before = player.state
   player.press("xy")
   expect player.state == before
+}
+
+// Keys that matter, and time, so that random play gets somewhere.
+type Input =
+  | key(KeyIndex)
+  | wait(u8)
+  | follow_advice
+  | give_up_day
+  | wait_for_sunset
+  | replace_cloth
+
+type KeyIndex = Int where 0 <= it < playing_keys.size
+
+const playing_keys = "1248 fru\t\r\x1bhxypn"
+
+// Calls `check` after each key or wait, with the state from before it, and the key if there was
+// one.
+fn Player.play(edit self, input: Input, check: fn(edit Player, App, Str)) {
+  steps: List<(Text, Duration)> = match input {
+    :key(index) => [(playing_keys[index..index + 1], 0s)]
+    :wait(ticks) => [("", 100ms * ticks)]
+    :follow_advice => [(@advised_keys() else "h", 3s), (" ", 5s)]
+    :give_up_day => [("\ry\r\r".repeat(10) + "n", 0s)]
+    :wait_for_sunset => [("", 5m)]
+    :replace_cloth => [("1", 3s), ("xy", 0s)]
+  }
+
+  for (keys, time) in steps {
+    for key in keys.chars {
+      before = @state
+      @press("{key}")
+      check(edit self, before, "{key}")
+    }
+
+    before = @state
+    @skip(time)
+    check(edit self, before, "")
+  }
+}
+
+type Inputs = List<Input> where it.size <= 40
+
+test "after any play, the purse and the advice on the screen match an account kept by hand" (
+  inputs: Inputs,
+) {
+  set_time_limit(120s)
+  var playing = Player.in_week(), purse = 20, paid_for = List<Order>()
+  for input in inputs {
+    playing.play(input, (edit player, before, key) => {
+      sales = player.state.day.sales
+      if sales.size > before.day.sales.size { purse += sales[sales.size - 1].payment() }
+      if before.mode is :discarding and key == "y" { purse -= 10 }
+      if player.advised_keys() is not none
+          and player.state.day.job(player.state.side) is some(job)
+          and not paid_for.has(job.order) {
+        expect key == "h"
+        paid_for.push(job.order)
+        purse -= job.order.price() / 5
+      }
+
+      expect purse >= 0
+      if player.state.mode is :working {
+        expect player.purse() == purse and not player.sees("From white")
+      }
+    })
+  }
+}
+
+test "after any play, stopping and reopening is the same as pausing" (seed: u32, inputs: Inputs) {
+  set_time_limit(120s)
+  var playing = Player.in_week(seed)
+  for input in inputs {
+    playing.play(input, (edit player, _, _) => {
+      var paused = copy player.state
+      if paused.mode is not :reading(_) { paused.handle(:pause) }
+      contents = saved.encode(player.state.to_saved() else panic("it isn't a week"))
+      expect saved.decode(contents) is some(kept) and App.reopened(kept) == paused
+    })
+  }
 }
