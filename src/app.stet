@@ -51,6 +51,7 @@ pub type App {
   pub readonly refusal: Refusal? = none,
   pub readonly is_hint_shown: Bool = false,
   pub readonly has_quit: Bool = false,
+  pub readonly has_save_failed: Bool = false,
 }
   claim if @day.is_sunset() {
     @mode is :unfolding(_, _) | :reading(some(_)) | :evening | :ledger
@@ -146,7 +147,9 @@ pub fn App.needs_saving(self, before: App) -> Bool {
     or (@mode is :reading(_) | :ledger and @mode != before.mode)
 }
 
-spec fn App.is_at_pit(self) -> Bool { @mode is :working | :creasing(_) | :asking(_) | :discarding }
+pub fn App.note_save(edit self, has_failed: Bool) { @has_save_failed = has_failed }
+
+pub fn App.is_at_pit(self) -> Bool { @mode is :working | :creasing(_) | :asking(_) | :discarding }
 
 // Whether a sale gives this cloth to this order's customer, with each strip in its original place.
 spec fn is_sale_of(sale: Sale, order: Order, piece: Cloth) -> Bool {

@@ -8,24 +8,28 @@ import terminal
 import extra/term_ui as ui
 import ./app { App }
 import ./view
+import ./week_file
 
 // Bands of Indigo: fold and dip cloth to dye a pile of orders before sunset.
 data Options {
-  seed: u32?,  // play the pile of orders that has this number
+  seed: u32?,       // play the pile of orders, or the week, that has this number
+  week: cli.File?,  // play five afternoons, and keep them in this file
 }
 
-Options is cli.Cli { seed as "--seed N" }
+Options is cli.Cli { seed as "--seed N", week as "--week FILE" }
 
 // How long the program has to finish after a signal such as SIGTERM.
 const time_to_stop = 5s
 
 // Takes over the terminal, runs the view until it ends, and then puts the terminal back.
-fn run_on_screen(edit app: App) -> ui.Ending {
+fn run_on_screen(edit app: App, week_path: Path?) -> ui.Ending {
   (ending, received) = terminal.full_screen(time_to_stop, screen => with ScreenIo = screen.io() {
     palette = terminal.palette(:output)
     options = ui.Options { uses_mouse: false, uses_alt: false, palette }
     ui.run(edit app, options, (edit draft, edit provider) => with ui.View = edit provider {
+      before = draft
       view.show(edit draft, palette)
+      if week_path is some(path) and draft.needs_saving(before) { save_in_play(edit draft, path) }
     })
   })
 
@@ -34,15 +38,39 @@ fn run_on_screen(edit app: App) -> ui.Ending {
   ending
 }
 
-fn main() -> u8 {
+fn save_in_play(edit app: App, path: Path) {
+  week_file.save(path, app) catch _ { return app.note_save(has_failed: true) }
+  app.note_save(has_failed: false)
+}
+
+fn open_game(seed: u32?, week_path: Path?) -> App {
+  new_seed = seed else u32(Random.below(100_000))
+  path = week_path else return App.new(new_seed)
+  if week_file.open(path, seed) is some(reopened) { return reopened }
+  app = App.new_week(new_seed)
+  week_file.create(path, app)
+  app
+}
+
+pub fn main() -> u8 {
   options = cli.read<Options>("indigo") catch e { return cli.report(e) }
-  var app = App.new(options.seed else u32(Random.below(100_000)))
-  ending = run_on_screen(edit app) catch e {
-    return io.report(1, "indigo: can't use the terminal: {e}")
+  week_path = options.week?.path()
+  var app = open_game(options.seed, week_path) catch e {
+    return io.report(1, "indigo: can't open the week: {e}")
   }
 
-  match ending {
-    :quit => 0
-    :interrupted => 130  // as a shell reports Ctrl-C
+  status = exit_status(run_on_screen(edit app, week_path)) catch e {
+    io.report(1, "indigo: can't use the terminal: {e}")
   }
+
+  if week_path is some(path) {
+    week_file.save(path, app) catch e { return io.report(1, "indigo: can't save the week: {e}") }
+  }
+
+  status
+}
+
+table exit_status(ending: ui.Ending) -> u8 {
+  :quit        => 0
+  :interrupted => 130  // as a shell reports Ctrl-C
 }

@@ -19,6 +19,8 @@ import ./strip { tick_time }
 import ./unfolding
 import ./week { Week }
 
+const save_failure = "Couldn't save the week."
+
 // This runs again after every key or timer, so the state changes only inside a handler.
 pub fn show(edit state: App, palette: ColorSupport) {
   ui.with_size((columns, rows) => show_at_size(edit state, columns, rows, palette))
@@ -62,7 +64,8 @@ fn show_at_size(edit state: App, columns: Size, rows: Size, palette: ColorSuppor
 
   if is_too_small {
     notice = "Paused. The game needs a terminal of {stage_columns} by {stage_rows}."
-    return ui.text("{notice}\n{how_to_quit(state.mode)}")
+    trouble = if state.has_save_failed { "\n{save_failure}" } else { "" }
+    return ui.text("{notice}\n{how_to_quit(state.mode)}{trouble}")
   }
 
   if ui.every("tick", tick_time) { state.tick() }
@@ -119,6 +122,11 @@ fn stage(state: App, palette: ColorSupport) -> Frame {
       unfolding.draw(edit frame, sale, ticks, state.day.is_sunset(), palette)
     :evening => evening.draw(edit frame, state.day, state.seed, state.week, palette)
     :ledger => ledger.draw(edit frame, state.week else panic("only a week has a ledger"), state.day)
+  }
+
+  if state.has_save_failed {
+    // Every screen has room in this corner, below the header if there is one.
+    frame.put(0, if state.is_at_pit() { 1 } else { 0 }, save_failure, ink(paint.coral, bold: true))
   }
 
   keys = keys_for(state)

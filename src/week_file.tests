@@ -1,0 +1,278 @@
+// These run whole games side by side on a simulated machine, with a week in the file `week`.
+import extra/tui
+import server/scenarios {
+  HostProcess, becomes_true, main_host, power_loss, read_file_bytes, remove_file, set_disk_fault,
+  start_command, wait, write_file,
+}
+import ./main as program
+import ./saved { SavedWeek }
+
+fn on_machine(scene: fn()) { scenarios.run(program.main, autostart: false, scene) }
+
+fn screen_of(game: HostProcess) -> Text {
+  var pane = tui.Pane.new(80, 24, 0)
+  _ = pane.push(game.terminal_output().bytes)
+  pane.frame(0).text()
+}
+
+fn press(game: HostProcess, keys: Str, expected: Str) {
+  game.type_text(keys)
+  wait(50ms)
+  expect becomes_true(1s, () => screen_of(game).contains(expected))
+}
+
+fn start_game(arguments: Str = "--week week") -> HostProcess {
+  start_command(arguments, has_terminal: true)
+}
+
+fn start_on(expected: Str, arguments: Str = "--week week") -> HostProcess {
+  game = start_game(arguments)
+  press(game, "", expected)
+  game
+}
+
+fn start_at_pit(arguments: Str = "--week week --seed 7") -> HostProcess {
+  game = start_on("The sun waits", arguments)
+  press(game, "\r", "strips in the dye")
+  game
+}
+
+fn dip(game: HostProcess, depth: Int) {
+  game.type_text("{depth}")
+  wait(3100ms)
+  game.type_text(" ")
+  wait(5100ms)
+}
+
+fn kill_game(game: HostProcess) {
+  game.signal(:kill)
+  expect game.wait_for_exit(1s) is not none
+}
+
+fn on_disk() -> SavedWeek? { saved.decode(try read_file_bytes("week")) }
+
+// The fake disk also lists files that are open but have no name any more, after a zero byte.
+fn all_files() -> Map<Text, List<u8>> {
+  var files = main_host().edit_disk(disk => copy disk.files)
+  files.retain((name, _) => name[0] != 0)
+  files
+}
+
+fn expect_refused(arguments: Str, reason: Str) {
+  before = all_files()
+  game = start_game(arguments)
+  expect game.wait_for_exit(1s) == 1 and game.terminal_output().contains(reason)
+  expect all_files() == before
+}
+
+test "a week reopens as it was, however it was stopped" with scenarios {
+  on_machine(() => {
+    first = start_at_pit()
+    press(first, "h\t4", "4 of 8 strips")
+    wait(1950ms)
+    status = each(0, 130, 143, 129)
+    match status {
+      0 => first.type_text("qq")
+      130 => first.type_text("\x03")
+      143 => first.signal(:term)
+      else => first.signal(:hup)
+    }
+
+    expect first.wait_for_exit(1s) == status
+    second = start_at_pit("--week week")
+    expect screen_of(second).contains("1:02 pm") and screen_of(second).contains("purse 16")
+    wait(900ms)
+    expect screen_of(second).count("█ soak") == 4
+    wait(100ms)
+    expect screen_of(second).count("█ lift") == 4 and not screen_of(second).contains("dips left")
+    press(second, " ", "0 of 8 strips")
+    press(second, "\thh", "2 dips left")
+    expect screen_of(second).contains("purse 16")
+  })
+}
+
+test "a game that's killed before a customer reopens with her waiting" with scenarios {
+  on_machine(() => {
+    first = start_at_pit()
+    press(first, "h", "purse 16")
+    dip(first, 5)
+    dip(first, 2)
+    press(first, "\r", "Your cloth")
+    kill_game(first)
+
+    second = start_on("Your customer waits")
+    press(second, "\r\r", "Jummai pays 20 of 20")
+    press(second, "\r", "purse 36")
+  })
+}
+
+test "a week is saved when it begins, and at each purchase, pause, sale and new day"
+    with scenarios {
+  set_time_limit(120s)
+  on_machine(() => {
+    game = start_at_pit()
+    expect on_disk() == App.new_week(7).to_saved()
+    press(game, "h", "purse 16")
+    expect on_disk()?.day.purchases.size == 1
+    before = on_disk()
+    dip(game, 4)
+    expect on_disk() == before
+    press(game, "xy", "purse 6")
+    expect on_disk()?.day.purchases.size == 2
+
+    // These keys come all at once, and the pause among them is still saved.
+    press(game, "3p\r5", "5 of 8 strips")
+    expect on_disk()?.day.strips_in_dye() == 3
+    for day in 1..=5 {
+      expect on_disk()?.week.day_number() == day
+      press(game, "\ry\r\r".repeat(10), "The pile is done")
+      expect on_disk()?.day.sales.size == 10
+      press(game, "n", if day < 5 { "Day {day + 1} of 5" } else { "The ledger" })
+    }
+
+    kill_game(game)
+    reopened = start_on("another year as apprentice")
+    reopened.type_text("nq")
+    expect reopened.wait_for_exit(1s) == 0 and all_files().keys() == ["week"]
+  })
+}
+
+test "a file that isn't this whole week, or is in use, is refused and left untouched"
+    with scenarios {
+  on_machine(() => {
+    game = start_at_pit()
+    expect_refused("--week week", "open in another game")
+    press(game, "hp\rp", "The sun waits")
+    expect_refused("--week week", "open in another game")
+    kill_game(game)
+    expect_refused("--week week --seed 8", "holds week 7")
+
+    whole = read_file_bytes("week") else panic("it wasn't saved")
+    samples: List<[u8]> = [[], "hello".bytes, whole[..whole.size / 2]]
+    for contents in samples {
+      write_file("other", contents)
+      expect_refused("--week other", "isn't a whole saved week")
+    }
+
+    expect_refused("--week missing/week", "no such file")
+    expect_refused("--week .", "isn't a whole saved week")
+    main_host().run_function(() => file_details.chmod("other", 0) catch _ { panic("no chmod") })
+    expect_refused("--week other", "denied")
+    _ = start_at_pit("--week week --seed 7")
+  })
+}
+
+test "a week that's named by a link is saved where that leads, and is in use by either name"
+    with scenarios {
+  on_machine(() => {
+    main_host()
+      .run_function(() => file_details.make_symlink("week", "link") catch _ { panic("no link") })
+    game = start_at_pit("--week link --seed 7")
+    press(game, "h", "purse 16")
+    expect on_disk()?.day.purchases.size == 1
+    expect_refused("--week week", "open in another game")
+  })
+}
+
+test "of three games that start at once, just one gets the week" with scenarios {
+  set_time_limit(120s)
+  on_machine(() => {
+    if each(true, false) { kill_game(start_at_pit()) }
+    games = simulate(only: [], () => {
+      started = List.filled_by(3, _ => start_game())
+      wait(1m)
+      started
+    })
+
+    expect games.count(game => game.exit_code() == 1) == 2
+    expect games.count(game => screen_of(game).contains("The sun waits")) == 1
+  })
+}
+
+test "a second game can't get in while the first is saving" with scenarios {
+  set_time_limit(120s)
+  on_machine(() => {
+    first = start_at_pit()
+    simulate(only: [], () => {
+      first.type_text("hp\rp\rp")
+      expect start_game().wait_for_exit(1m) == 1
+    })
+  })
+}
+
+test "a game whose file was removed makes it again, but never over another game's" with scenarios {
+  on_machine(() => {
+    first = start_at_pit()
+    remove_file("week")
+    press(first, "h", "purse 16")
+    expect on_disk()?.seed == 7
+    remove_file("week")
+    _ = start_at_pit("--week week --seed 8")
+    press(first, "p", "Couldn't save")
+    expect on_disk()?.seed == 8
+  })
+}
+
+test "play goes on after a failed save, and the screen says so until one succeeds" with scenarios {
+  on_machine(() => {
+    game = start_at_pit()
+    set_disk_fault(each(scenarios.DiskFault.full, :error, :error_after(1)))
+    press(game, "h", "Couldn't save")
+    for (keys, expected) in [("4", "4 of 8"), ("p", "The sun waits"), ("\r\ry", "Your cloth")] {
+      press(game, keys, expected)
+      expect screen_of(game).contains("Couldn't save")
+    }
+
+    set_disk_fault(:ok)
+    expect_refused("--week week", "open in another game")
+    game.resize(60, 20)
+    press(game, "", "Press q twice")
+    expect screen_of(game).contains("Couldn't save")
+    press(game, "q", "Press q to quit")
+    expect not screen_of(game).contains("Couldn't save") and on_disk()?.day.sales.size == 1
+    expect all_files().keys() == ["week"]
+  })
+}
+
+test "a failed save on quitting gives a message and status 1" with scenarios {
+  on_machine(() => {
+    game = start_at_pit()
+    before = all_files()
+    set_disk_fault(:full)
+    game.type_text(each("4qq", "4\x03"))
+    expect game.wait_for_exit(1s) == 1 and game.terminal_output().contains("can't save the week")
+    expect all_files() == before
+    expect_refused("--week new", "can't open the week")
+  })
+}
+
+test "whatever fails during a save, the week reopens from before it or after" with scenarios {
+  set_time_limit(120s)
+  on_machine(() => {
+    first = start_at_pit()
+    press(first, "h", "purse 16")
+
+    // A panic in the view undoes its key, so the screen has to say whether this was bought.
+    (was_bought, status) = simulate(() => {
+      first.type_text("\th")
+      wait(10s)
+      screen = screen_of(first)
+      first.type_text("qq")
+      (screen.contains("purse 12"), first.wait_for_exit(1m))
+    })
+
+    power_loss()
+    _ = start_on("The sun waits")
+    purchases = on_disk()?.day.purchases.size
+    expect purchases is some(1 | 2)
+    if status == 0 { expect (purchases == 2) == was_bought }
+  })
+}
+
+test "without --week, nothing is saved" with scenarios {
+  on_machine(() => {
+    game = start_at_pit("--seed 7")
+    game.type_text("h\ry\r\rqq")
+    expect game.wait_for_exit(1s) == 0 and all_files().is_empty()
+  })
+}
