@@ -1,6 +1,8 @@
 // These play a week by its keys.
 import extra/term_ui as ui
-import ./app { App }
+import ./advice
+import ./afternoon { Job }
+import ./app { App, Command }
 import ./cloth { Cloth }
 import ./orders { Order }
 import ./playing { Player }
@@ -216,11 +218,38 @@ test "with all fifty advised the week ends at 2900, and with none on day 2 at 30
   expect player.sees("Your purse is {purse} cowries.") and player.sees(prize)
 }
 
+// One step of `follow_advice_all_day`, with no screen to draw.
+fn take_advised_step(edit state: App) {
+  if state.day.job(state.side)?.advice is some(:unpaid) { state.handle(:hint) }
+  (commands, ticks) = advised_commands(state.day.job(state.side))
+  for command in commands { state.handle(command) }
+  for _ in 0..ticks { state.tick() }
+  state.handle(:number(0))
+}
+
+fn advised_commands(held: Job?) -> (List<Command>, Int) {
+  job = held else return ([:switch], 10)
+  if job.cloth.is_green() { return ([:switch], 10) }
+  :next(dip) = advice.advise(job.cloth, job.order.design.bands())
+    else return ([:confirm, :confirm, :confirm], 1)
+
+  var commands = List<Command>()
+  for move in dip.route.moves + [:hang(dip.depth)] {
+    commands.append(match move {
+      :hang(depth) => [:number(depth)]
+      :fold(flap) => [:fold, :number(flap)]
+      :reverse => [:reverse]
+      :unfold => [:unfold]
+    })
+  }
+
+  (commands, 30)
+}
+
 test "following the advice finishes every day of any week before sunset" (seed: u32) {
-  set_time_limit(120s)
   var player = Player.in_week(seed)
   for _ in 1..=5 {
-    _ = player.follow_advice_all_day()
+    while player.state.mode is :working { take_advised_step(edit player.state) }
     expect player.sees("The pile is done")
     player.press("n")
   }
