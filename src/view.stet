@@ -116,7 +116,7 @@ fn stage(state: App, palette: ColorSupport) -> Frame {
   var frame = Frame.new((stage_columns, stage_rows))
   for row in 0..stage_rows { paint.fill(edit frame, 0, row, stage_columns, paint.night) }
   match state.mode {
-    :reading(_) => lesson.draw(edit frame, palette)
+    :reading(_) => lesson.draw(edit frame, state.week, palette)
     :working | :creasing(_) | :asking(_) | :discarding => draw_yard(edit frame, state, palette)
     :unfolding(sale, ticks) =>
       unfolding.draw(edit frame, sale, ticks, state.day.is_sunset(), palette)

@@ -702,6 +702,27 @@ test "no letter or number is lost in its background" {
   }
 }
 
+test "every screen of a week is legible, and has room to say that a save failed" {
+  var player = Player {
+    state: App.new_week(7),
+    session: ui.Session.new((80, 24)),
+    palette: each(palettes),
+  }
+
+  player.state.note_save(has_failed: true)
+  whole_day = "\ry\r\r".repeat(10)
+  for keys in ["", "\rh4", "x", "y\ry", "\r" + whole_day, "n{whole_day}".repeat(4), "n"] {
+    player.press(keys)
+    player.skip(3s)
+    expect player.screen().contains("Couldn't save the week.")
+    for row in player.cells() {
+      expect row.filter(cell => cell.char is '!'..='}' and not cell.is_legible()) == []
+    }
+  }
+
+  expect player.state.mode is :ledger
+}
+
 test "with 16 colors, a card's warning isn't red on red" {
   var player = Player { ..Player.at_pit(), palette: :ansi16 }
   player.press("1")

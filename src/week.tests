@@ -342,6 +342,23 @@ test "without a week the hint is free, and x means nothing" {
   expect player.state == before
 }
 
+test "the instructions explain the week, as well as the dyeing" {
+  var player = Player.in_week()
+  player.give_up_day()
+  player.press("np")
+  for words in [
+    "on day 2 of 5.",
+    "The pit has room for 8 strips at once.",
+    "for a fifth of its price.",
+    "a fresh one, for 10 cowries.",
+    "It starts at 20",
+    "1800 to be a journeyman, or 3000 for a pit of your own.",
+    "saved as you sell, buy, pause or quit.",
+  ] {
+    expect player.sees(words)
+  }
+}
+
 // Keys that matter, and time, so that random play gets somewhere.
 type Input =
   | key(KeyIndex)
