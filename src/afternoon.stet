@@ -66,9 +66,16 @@ pub type Afternoon {
   claim room_taken(@left) + room_taken(@right) <= pit_room
   // While there's daylight, no order waits in the pile beside an empty rope.
   claim @ticks == sunset_tick or @pile.is_empty() or (@left is not none and @right is not none)
+  // No advice is ever shown that hasn't been paid for.
+  claim is_paid_up(@left, @purchases) and is_paid_up(@right, @purchases)
   claim every pub method { keeps_orders(self, old self) }
 
 pub Afternoon is Bytes
+
+fn is_paid_up(rope: Job?, purchases: [Purchase]) -> Bool {
+  job = rope else return true
+  job.advice is :unpaid or purchases.has(:advice(job.order))
+}
 
 // Whether no order has been lost or doubled, and no sale taken back.
 pub spec fn keeps_orders(now: Afternoon, before: Afternoon) -> Bool {
@@ -91,7 +98,7 @@ fn room_taken(rope: Job?) -> Int {
 }
 
 pub fn Afternoon.new(take pile: List<Order>) -> Afternoon {
-  claim result.ticks == 0 and result.sales.is_empty()
+  claim result.ticks == 0 and result.sales.is_empty() and result.purchases.is_empty()
   claim every order: Order { copies_of(order, result) == (old pile).count_of(order) }
   claim every side: Side {
     if result.job(side) is some(job) { job.cloth == Cloth.new() }
@@ -120,6 +127,7 @@ pub fn Afternoon.job(self, side: Side) -> Job? {
 fn Afternoon.set_job(edit self, side: Side, job: Job?) {
   proved require room_taken(job) + room_taken(@job(side.other())) <= pit_room
   proved require job is not none or @pile.is_empty() or @is_sunset()
+  proved require is_paid_up(job, @purchases)
 
   if side is :left { @left = job } else { @right = job }
 }
@@ -134,11 +142,21 @@ pub fn Afternoon.is_sunset(self) -> Bool {
 
 pub fn Afternoon.earned(self) -> Int {
   claim result == @sales.sum(sale => sale.order.payment(sale.dyed))
+  claim 0 <= result <= 120 * @sales.size
 
   @sales.sum(sale => sale.payment())
 }
 
-pub fn Afternoon.spent(self) -> Int { @purchases.sum(purchase => purchase.cost()) }
+pub fn Afternoon.spent(self) -> Int {
+  claim 0 <= result <= 24 * @purchases.size
+
+  @purchases.sum(purchase => purchase.cost())
+}
+
+// The day's payments, less its purchases.
+pub spec fn Afternoon.gain(self) -> Int {
+  @sales.sum(sale => sale.order.payment(sale.dyed)) - @purchases.sum(purchase => purchase.cost())
+}
 
 // Whether a rope still has the same order, with no strip lighter than it was.
 spec fn is_no_lighter(now: Job?, before: Job?) -> Bool {
@@ -163,7 +181,7 @@ pub proof fn at_most_eight_soak(day: Afternoon) {
 pub fn Afternoon.tick(edit self) {
   claim if old @is_sunset() { identical(self, old self) } else { @ticks == old @ticks + 1 }
   claim is_no_lighter(@left, old @left) and is_no_lighter(@right, old @right)
-  claim @sales == old @sales and @pile == old @pile
+  claim @sales == old @sales and @pile == old @pile and @purchases == old @purchases
 
   // Each cloth's time passes alike, whatever is on the other rope.
   claim every side: Side {
@@ -220,6 +238,7 @@ pub fn Afternoon.offer(self, side: Side) -> Sale {
 pub fn Afternoon.hand_over(edit self, side: Side) -> Sale {
   claim if fails { identical(self, old self) }
   claim @job(side.other()) == old @job(side.other()) and @ticks == old @ticks
+  claim @purchases == old @purchases and @gain() >= old @gain()
 
   // A cloth is refused only while it's green and there's daylight to air it in.
   claim succeeds == (old @job(side) is some(job) and (old @is_sunset() or not job.cloth.is_green()))
@@ -253,8 +272,29 @@ pub fn Afternoon.hand_over(edit self, side: Side) -> Sale {
   sale
 }
 
+pub spec fn Job.can_buy_advice(self, purse: Int) -> Bool {
+  @advice is :unpaid and @dips_left() is some(left) and left > 0 and @order.price() <= 5 * purse
+}
+
 // Buys and shows the advice for this rope's order. If that's been paid for, it's hidden or shown.
 pub fn Afternoon.ask_advice(edit self, side: Side, purse: Int) {
+  claim if fails { identical(self, old self) }
+  claim @job(side.other()) == old @job(side.other())
+  claim @sales == old @sales and @pile == old @pile and @ticks == old @ticks
+
+  // Nobody pays twice, pays for a cloth that has no way left, or pays more than they have.
+  claim succeeds
+    == (old @job(side) is some(job) and (job.advice is not :unpaid or job.can_buy_advice(purse)))
+  claim if succeeds and old @job(side) is some(job) {
+    @job(side) == Job { ..job, advice: if job.advice is :shown { :hidden } else { :shown } }
+      and @purchases
+        == if job.advice is :unpaid {
+          old @purchases + [:advice(job.order)]
+        } else {
+          old @purchases
+        }
+  }
+
   job = @job(side) else fail Refusal.empty_rope
   if job.advice is :unpaid {
     left = job.dips_left() else fail Refusal.spoiled
@@ -274,6 +314,17 @@ pub fn Afternoon.check_fresh_cloth(self, side: Side, purse: Int) {
 }
 
 pub fn Afternoon.buy_fresh_cloth(edit self, side: Side, purse: Int) {
+  claim if fails { identical(self, old self) }
+  claim @job(side.other()) == old @job(side.other())
+  claim @sales == old @sales and @pile == old @pile and @ticks == old @ticks
+  claim succeeds == (old @job(side) is some(job) and not job.cloth.is_white() and purse >= 10)
+
+  // The order stays, and so does its advice.
+  claim if succeeds and old @job(side) is some(job) {
+    @job(side) == Job { ..job, cloth: Cloth.new() }
+      and @purchases == old @purchases + [:fresh_cloth]
+  }
+
   @check_fresh_cloth(side, purse)
   @purchases.push(:fresh_cloth)
   @set_job(side, @job(side).map(job => Job { ..job, cloth: Cloth.new() }))

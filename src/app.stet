@@ -1,5 +1,7 @@
 // The state of the interface, and what each of the player's commands does to it.
-import ./afternoon { Afternoon, Job, Refusal, Sale, Side, copies_of, keeps_orders }
+import ./afternoon {
+  AdviceState, Afternoon, Job, Purchase, Refusal, Sale, Side, copies_of, keeps_orders,
+}
 import ./cloth { Cloth, Depth, Move }
 import ./folding { strip_count }
 import ./orders { Order, last_day }
@@ -72,6 +74,11 @@ pub type App {
   claim if @mode is :evening | :ledger { @day.is_sunset() or @day.pile.is_empty() }
   claim if @mode is :discarding { @week is not none }
   claim if @mode is :ledger { @week?.day_number() == 5 }
+  claim if @week is some(this_week) {
+    this_week.balance(@day) >= 0 and not @is_hint_shown
+  } else {
+    @day.purchases.is_empty()
+  }
   claim every pub method {
     if old @is_refusal_true() { @is_refusal_true() }
   }
@@ -85,7 +92,7 @@ spec fn App.is_refusal_true(self) -> Bool {
     :too_short => @day.job(@side) is not none
     :pit_full => @day.job(@side.other()) is some(job) and job.cloth.depth > 0
     :still_green => @day.job(@side) is some(job) and job.cloth.is_green()
-    :too_dear(cost) => @week is some(this_week) and cost > this_week.purse(@day)
+    :too_dear(cost) => @week is some(this_week) and cost > this_week.balance(@day)
     :needs_no_dips => @day.job(@side) is some(job) and job.dips_left() == 0
     :spoiled => @day.job(@side) is some(job) and job.dips_left() is none
     :still_white => @day.job(@side) is some(job) and job.cloth.is_white()
@@ -101,6 +108,8 @@ spec fn is_airing(piece: Cloth) -> Bool {
 pub fn App.new(seed: u32) -> App { App.with_pile(orders.deal_pile(seed), seed) }
 
 pub fn App.new_week(seed: u32) -> App {
+  claim result.week is some(begun) and begun.day_number() == 1 and begun.balance(result.day) == 20
+
   App { seed, week: Week.new(), day: Afternoon.new(orders.deal_day(seed, 1)) }
 }
 
@@ -123,9 +132,10 @@ pub fn App.to_saved(self) -> SavedWeek? {
   SavedWeek { seed: @seed, week: try @week, day: @day, side: @side, place }
 }
 
-// Returns none if the player couldn't have been at that place at that time.
+// Returns none if the purse is negative, or the player couldn't have been at that place then.
 pub fn App.reopened(kept: SavedWeek) -> App? {
   day = kept.day
+  if kept.week.purse(day) < 0 { return none }
   is_day_over = day.left is none and day.right is none
   mode: Mode = match kept.place {
     :pit if not day.is_sunset() => :reading(none)
@@ -160,6 +170,7 @@ spec fn is_sale_of(sale: Sale, order: Order, piece: Cloth) -> Bool {
 pub fn App.tick(edit self) {
   claim never panics
   claim keeps_orders(@day, old @day) and @day.pile == old @day.pile
+  claim @week == old @week and @day.purchases == old @day.purchases
   claim if not old @is_at_pit() { @day == old @day }
   claim if old @mode is :reading(_) | :evening | :ledger { self == old self }
   claim if old @mode is :unfolding(sale, ticks) {
@@ -237,7 +248,7 @@ spec fn App.has_sold_held(self, before: App) -> Bool {
 spec fn App.should_sell(self, command: Command) -> Bool {
   job = @day.job(@side) else return false
   not job.cloth.is_green() and match command {
-    :confirm => @mode is :working and job.cloth.bands() == job.order.design.bands()
+    :confirm => @mode is :working | :discarding and job.cloth.bands() == job.order.design.bands()
     :yes => @mode is :asking(_)
     else => false
   }
@@ -279,12 +290,58 @@ spec fn App.move_for(self, command: Command, held: Cloth) -> Move? {
   }
 }
 
+spec fn App.can_buy_cloth(self) -> Bool {
+  @is_at_pit()
+    and @week is some(this_week)
+    and this_week.balance(@day) >= 10
+    and @day.job(@side) is some(job)
+    and not job.cloth.is_white()
+}
+
+// Only `h` buys advice, and only a `y` to the question about it buys a fresh cloth.
+spec fn App.purchase_for(self, command: Command) -> Purchase? {
+  purse = (try @week).balance(@day)
+  job = try @day.job(@side)
+  match command {
+    :hint if @is_at_pit() and job.can_buy_advice(purse) => :advice(job.order)
+    :yes if @mode is :discarding and @can_buy_cloth() => :fresh_cloth
+    else => none
+  }
+}
+
+spec fn App.advice_after(self, command: Command, held: Job) -> AdviceState {
+  if command is not :hint or not @is_at_pit() or @week is none { return held.advice }
+  match held.advice {
+    :unpaid => if @purchase_for(command) is none { :unpaid } else { :shown }
+    :shown => :hidden
+    :hidden => :shown
+  }
+}
+
 // The held cloth after a command. It moves if it's asked to, is long enough and has room.
 spec fn App.cloth_after(self, command: Command, held: Cloth) -> Cloth {
+  if @purchase_for(command) is some(:fresh_cloth) { return Cloth.new() }
   move = @move_for(command, held) else return held
   moved = held.after_move(move) else return held
   beside = @day.job(@side.other())?.cloth.strips_in_dye() else 0
   if moved.strips_in_dye() + beside <= 8 { moved } else { held }
+}
+
+spec fn App.job_after(self, command: Command, held: Job) -> Job {
+  Job { ..held, cloth: @cloth_after(command, held.cloth), advice: @advice_after(command, held) }
+}
+
+spec fn App.has_bought(self, wanted: Purchase?, before: App) -> Bool {
+  purchase = wanted else return @day.purchases == before.day.purchases
+  @day.purchases == before.day.purchases + [purchase]
+}
+
+spec fn App.side_after(self, command: Command) -> Side {
+  match command {
+    :choose(side) => side
+    :switch => @side.other()
+    else => @side
+  }
 }
 
 pub fn App.handle(edit self, command: Command) {
@@ -310,16 +367,21 @@ pub fn App.handle(edit self, command: Command) {
   // Enter raises the question about a blue cloth that isn't exact, and any other command ends it.
   claim (@mode is :asking(_)) == (command is :confirm and before.should_ask())
 
-  // Short of a sale, a command makes just the move that it asks for, with just the held cloth.
+  // So does `x` the one about a fresh cloth.
+  claim (@mode is :discarding) == (command is :discard and before.can_buy_cloth())
+
+  // Short of a sale, a command does just what it asks for, with just the held cloth.
   claim if is_daylight
       and not before.should_sell(command)
       and before.day.job(before.side) is some(job) {
-    @day.job(before.side) == Job { ..job, cloth: before.cloth_after(command, job.cloth) }
+    @day.job(before.side) == before.job_after(command, job)
   }
 
   claim if is_daylight and not is_new_day {
     @day.job(before.side.other()) == before.day.job(before.side.other())
   }
+
+  claim is_new_day or @has_bought(before.purchase_for(command), before)
 
   // After sunset, all that's left is to give each cloth to its customer as it is.
   claim if not is_daylight {
@@ -335,6 +397,13 @@ pub fn App.handle(edit self, command: Command) {
   // No command takes time, and only a new day gives any back.
   claim @day.ticks == if is_new_day { 0 } else { before.day.ticks }
   claim is_new_day or keeps_orders(@day, before.day)
+
+  // A new day starts with the purse that the last one ended with.
+  claim if is_new_day and before.week is some(earlier) {
+    @week is some(now) and now.is_morning_after(earlier, before.day) and @day.gain() == 0
+  } else {
+    @week == before.week
+  }
 
   // The player can pause until the evening, and comes back to the pit or to the same customer.
   claim if before.mode is :reading(waiting) {
@@ -352,6 +421,8 @@ pub fn App.handle(edit self, command: Command) {
   claim if not before.has_quit {
     @has_quit == (command is :quit and before.mode is :reading(_) | :evening | :ledger)
   }
+
+  claim if command is :quit { @day == before.day }
 
   // From any screen, quitting or pausing leads to one where the sun waits and one more `q` quits.
   claim if command is :quit or (command is :pause and before.mode is not :reading(_)) {
@@ -380,11 +451,7 @@ pub fn App.handle(edit self, command: Command) {
 
   // The player holds the rope that they last chose.
   claim if before.is_at_pit() and not before.should_sell(command) {
-    @side == match command {
-      :choose(side) => side
-      :switch => before.side.other()
-      else => before.side
-    }
+    @side == before.side_after(command)
   }
 
   @refusal = none
@@ -424,6 +491,19 @@ fn App.obey(edit self, command: Command) {
 fn App.leave_evening(edit self) {
   proved require @mode is :evening
 
+  claim if old @week?.day_number() == 5 {
+    self == App { ..old self, mode: :ledger }
+  } else {
+    @mode is :working
+      and @day.ticks == 0
+      and @day.sales.is_empty()
+      and @day.purchases.is_empty()
+      and match old @week {
+        some(earlier) => @week is some(now) and now.is_morning_after(earlier, old @day)
+        none => @week is none
+      }
+  }
+
   this_week = @week else {
     self = App { ..App.new(@seed +% 1), mode: :working }
     return
@@ -437,8 +517,35 @@ fn App.leave_evening(edit self) {
   }
 }
 
+// What any command does at the pit. Each mode there claims it, which keeps App.handle's proof
+// small.
+spec fn App.has_worked(self, before: App, command: Command) -> Bool {
+  (@week, @refusal, @has_quit) == (before.week, before.refusal, before.has_quit)
+    and @day.ticks == before.day.ticks
+    and keeps_orders(@day, before.day)
+    and @day.job(before.side.other()) == before.day.job(before.side.other())
+    and @has_bought(before.purchase_for(command), before)
+    and (@mode is :asking(_)) == (command is :confirm and before.should_ask())
+    and (@mode is :creasing(_)) == before.should_crease(command)
+    and (@mode is :discarding) == (command is :discard and before.can_buy_cloth())
+    and (@mode is :reading(_)) == (command is :pause | :quit)
+    and (command is not :pause | :quit or (@mode is :reading(none) and @day == before.day))
+    and if before.should_sell(command) {
+      @has_sold_held(before)
+    } else {
+      @day.sales == before.day.sales
+        and @side == before.side_after(command)
+        and if before.day.job(before.side) is some(job) {
+          @day.job(before.side) == before.job_after(command, job)
+        }
+    }
+}
+
 fn App.work(edit self, command: Command) {
   proved require @mode is :working
+
+  claim @has_worked(old self, command)
+  claim if fails Refusal(reason) { App { ..self, refusal: reason }.is_refusal_true() }
 
   match command {
     :choose(side) => @side = side
@@ -490,7 +597,10 @@ fn App.start_fold(edit self) {
 }
 
 fn App.choose_crease(edit self, flap: Depth, command: Command) {
-  proved require @mode is :creasing(_)
+  proved require @mode == :creasing(flap)
+
+  claim @has_worked(old self, command)
+  claim if fails Refusal(reason) { App { ..self, refusal: reason }.is_refusal_true() }
 
   match command {
     :up => @move_crease(flap + 1)
@@ -529,6 +639,9 @@ fn App.offer_cloth(edit self) {
 fn App.answer(edit self, command: Command) {
   proved require @mode is :asking(_)
 
+  claim @has_worked(old self, command)
+  claim if fails Refusal(reason) { App { ..self, refusal: reason }.is_refusal_true() }
+
   @mode = :working
   if command is :yes { @hand_over(@side) } else { @work(command) }
 }
@@ -544,6 +657,9 @@ fn App.offer_fresh_cloth(edit self) {
 fn App.answer_discarding(edit self, command: Command) {
   proved require @mode is :discarding
 
+  claim @has_worked(old self, command)
+  claim if fails Refusal(reason) { App { ..self, refusal: reason }.is_refusal_true() }
+
   this_week = @week else panic("only a week has fresh cloth")
   @mode = :working
   if command is :yes { @day.buy_fresh_cloth(@side, this_week.purse(@day)) } else { @work(command) }
@@ -558,6 +674,8 @@ fn App.hand_over(edit self, side: Side) {
 // Goes back to the pit if there's work and daylight left. After sunset, the cloths that are still
 // hanging go to their customers one at a time.
 fn carry_on(edit day: Afternoon) -> Mode {
+  claim if not old day.is_sunset() { identical(day, old day) }
+
   side = Side.all.first_where(rope => day.job(rope) is not none) else return :evening
   if not day.is_sunset() { return :working }
   sale = day.hand_over(side) catch _ { panic("a cloth was refused after sunset") }

@@ -86,9 +86,9 @@ pub fn invent(seed: Int, count: DipCount, size: Size) -> List<Design> {
     var bands: Bands = [0; strip_count]
     for i in 0..strip_count { bands[i] = rng.between(0, darkest_wanted) }
     if dips.fewest([0; strip_count], bands) == u8(count)
-        and bands.sum() >= fewest_shades
-        and Pattern.all.all(pattern => pattern.bands != bands) {
-      found.push_unique(:new(bands, count))
+        and Pattern.all.all(pattern => pattern.bands != bands)
+        and NewBands.of(bands) is some(dark_enough) {
+      found.push_unique(:new(dark_enough, count))
     }
   }
 

@@ -24,14 +24,26 @@ pub fn Week.new() -> Week { Week {} }
 
 pub fn Week.day_number(self) -> DayNumber { @past.size + 1 }
 
+spec fn Week.opening_balance(self) -> Int { 20 + @past.sum(day => day.takings - day.spending) }
+
+pub spec fn Week.balance(self, today: Afternoon) -> Int { @opening_balance() + today.gain() }
+
 pub fn Week.purse(self, today: Afternoon) -> Int {
-  @carried_over() + today.earned() - today.spent()
+  claim never panics
+  claim result == @balance(today)
+
+  first_purse + @past.sum(day => day.takings - day.spending) + today.earned() - today.spent()
 }
 
-fn Week.carried_over(self) -> Int { first_purse + @past.sum(day => day.takings - day.spending) }
+pub spec fn Week.is_morning_after(self, earlier: Week, yesterday: Afternoon) -> Bool {
+  @day_number() == earlier.day_number() + 1 and @opening_balance() == earlier.balance(yesterday)
+}
 
 // Returns the week as it is the next morning, or none after its last day.
 pub fn Week.after(self, today: Afternoon) -> Week? {
+  claim (result is none) == (@day_number() == 5)
+  claim if result is some(tomorrow) { tomorrow.is_morning_after(self, today) }
+
   if @day_number() == last_day { return none }
   Week { past: @past + [Account.of(today)] }
 }
