@@ -16,6 +16,18 @@ pub fn dips_left(piece: Cloth, wanted: Wanted) -> u8? {
 
 // Of the dips that begin a shortest way, this chooses one that takes the fewest moves.
 pub fn advise(piece: Cloth, wanted: Wanted) -> Advice {
+  claim (result is :spoiled) == (dips_left(piece, wanted) is none)
+  claim (result is :finished) == (dips_left(piece, wanted) == 0)
+
+  // The moves and the dip can be made, and leave one dip fewer.
+  claim if result is :next(dip) {
+    dip.left == dips_left(piece, wanted)
+      and dips.folding_after(piece.folding, dip.route.moves) == dip.route.folding
+      and 1 <= dip.depth <= dip.route.folding.height
+      and dips.fewest(after_dip(piece.bands_when_aired(), dip.route.folding, dip.depth), wanted)
+        == dip.left - 1
+  }
+
   left = dips_left(piece, wanted) else return :spoiled
   if left == 0 { return :finished }
 
@@ -32,6 +44,10 @@ pub fn advise(piece: Cloth, wanted: Wanted) -> Advice {
 }
 
 fn after_dip(dyed: Bands, folds: Folding, depth: Depth) -> Bands {
+  claim every i in 0..8 {
+    result[i] == if folds.levels[i] < depth { min(dyed[i] + 1, 5) } else { dyed[i] }
+  }
+
   var darker = dyed
   for i, level in folds.levels {
     if level < depth { darker[i] = min(dyed[i] + 1, darkest) }

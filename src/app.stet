@@ -148,6 +148,21 @@ pub fn App.reopened(kept: SavedWeek) -> App? {
   App { seed: kept.seed, week: kept.week, day, side: kept.side, mode }
 }
 
+// Stopping and reopening a week is the same as pausing it.
+pub proof fn reopens_as_it_was(stopped: App) {
+  require stopped.week is not none
+
+  claim stopped.to_saved() is some(kept)
+    and App.reopened(kept) is some(again)
+    and (again.seed, again.week, again.day, again.side)
+      == (stopped.seed, stopped.week, stopped.day, stopped.side)
+    and again.mode == match stopped.mode {
+      :reading(_) | :evening | :ledger => stopped.mode
+      :unfolding(sale, _) => :reading(sale)
+      else => :reading(none)
+    }
+}
+
 // Whether there's been a sale, a purchase, a pause or a new day since `before`. The ledger counts
 // as a new day.
 pub fn App.needs_saving(self, before: App) -> Bool {

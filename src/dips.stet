@@ -1,6 +1,6 @@
 // What dips can do to a cloth, and how few of them make a pattern. A dip is any folding, reversing
 // or unfolding, one short soaking at one depth, and a full airing.
-import ./cloth { Bands, Move }
+import ./cloth { Bands, Cloth, Move }
 import ./folding { Folding, strip_count }
 
 pub const darkest_wanted = 4
@@ -9,11 +9,27 @@ pub type Wanted = Bands where it.all(shade => shade <= darkest_wanted)
 // Some moves, and the folding that they end in.
 pub data Route { moves: List<Move>, folding: Folding }
 
+pub spec fn folding_after(start: Folding, moves: [Move]) -> Folding? {
+  last = moves.last() else return start
+  refolded(try folding_after(start, moves[..moves.size - 1]), last)
+}
+
+// Each move of a route does the same to a real cloth.
+pub proof fn cloth_folds_alike(piece: Cloth, move: Move) {
+  claim if move is not :hang(_) {
+    piece.after_move(move)?.folding == refolded(piece.folding, move)
+  }
+}
+
 // Returns a shortest route to every folding, with the nearest first.
 pub fn routes_from(start: Folding) -> List<Route> {
+  claim every route in result { folding_after(start, route.moves) == route.folding }
+
   var routes: List<Route> = [Route { moves: [], folding: start }]
   var seen = Set.of([start.levels]), done = 0
   while done < routes.size {
+    invariant every known in routes { folding_after(start, known.moves) == known.folding }
+
     route = routes[done]
     for move in handling {
       next = refolded(route.folding, move) else continue
@@ -41,6 +57,10 @@ fn refolded(folds: Folding, move: Move) -> Folding? {
 
 // Returns none if no dips can make the cloth exact.
 pub fn fewest(dyed: Bands, wanted: Wanted) -> u8? {
+  claim if result is not none {
+    every i in 0..strip_count { dyed[i] <= wanted[i] }
+  }
+
   var lacking = 0
   for i in 0..strip_count {
     if dyed[i] > wanted[i] { return none }

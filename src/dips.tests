@@ -1,4 +1,3 @@
-import ./cloth { Cloth }
 import ./patterns { Pattern }
 
 const white: Bands = [0; 8]

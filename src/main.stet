@@ -53,6 +53,9 @@ fn open_game(seed: u32?, week_path: Path?) -> App {
 }
 
 pub fn main() -> u8 {
+  // A file that's refused is never replaced.
+  claim before week_file.save(_, _) { open_game returned _ }
+
   options = cli.read<Options>("indigo") catch e { return cli.report(e) }
   week_path = options.week?.path()
   var app = open_game(options.seed, week_path) catch e {

@@ -23,3 +23,5 @@ pub fn decode(contents: [u8]) -> SavedWeek? {
   if contents.be32(body.size) != crc.crc32(0, body) { return none }
   bytes.try_decode<SavedWeek>(body)
 }
+
+pub proof fn reads_back(kept: SavedWeek) { claim decode(encode(kept)) == kept }

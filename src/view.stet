@@ -80,6 +80,10 @@ fn command_for(key: Key, is_week: Bool) -> Command? {
   claim (result is some(:confirm)) == (key is :enter)
   claim (result is some(:yes)) == (key is :char('y' | 'Y'))
 
+  // These are the only ones that lead to a purchase.
+  claim (result is some(:hint)) == (key is :char('h' | 'H'))
+  claim (result is some(:discard)) == (is_week and key is :char('x' | 'X'))
+
   // This is the only one that quits, or gets through to a small terminal's game.
   claim (result is some(:quit)) == (key is :char('q' | 'Q'))
 
@@ -156,6 +160,11 @@ fn draw_yard(edit frame: Frame, state: App, palette: ColorSupport) {
 
 // The advice or the hint for the held cloth, if the player has asked for it.
 fn guidance(state: App) -> Text? {
+  // In a week, there's none for an order whose advice hasn't been bought.
+  claim if state.week is not none and result is not none {
+    state.day.job(state.side) is some(held) and state.day.purchases.has(:advice(held.order))
+  }
+
   job = try state.day.job(state.side)
   if job.advice is :shown {
     return word_advice(advise(job.cloth, job.order.design.bands()), job.cloth)
