@@ -1,4 +1,5 @@
-import ./cloth { Move }
+import arrays
+import ./dips
 import ./looks { Cell, gets_clearly_darker, on_xterm }
 import ./orders { Order }
 import ./patterns { Pattern }
@@ -620,6 +621,35 @@ test "every bundle that can be folded is drawn whole, at every depth and crease"
       screen = player.screen()
       letters = List.filled_by(18, row => letters_on(screen, :left, row + 1)).join("")
       expect letters.bytes.sorted() == "abcdefgh".bytes
+    }
+  }
+}
+
+test "the longest advice fits on the screen" {
+  set_time_limit(120s)
+  var piece = Cloth.new().after_move(:hang(8)) else panic("it wasn't lowered")
+  for _ in 0..30 { piece = piece.after_tick() }
+
+  // With one dip left there's no choice of dip, so these take the most moves.
+  routes = dips.routes_from(piece.folding)
+  var goals = Set<dips.Wanted>()
+  for route in routes {
+    for depth in 1..=8 {
+      goals.add(
+        arrays.map(route.folding.levels, level => strip.Shade(if level < depth { 2 } else { 1 }))
+      )
+    }
+  }
+
+  for route in routes {
+    var folded = piece
+    for move in route.moves {
+      folded = folded.after_move(move) else panic("it was refused")
+    }
+
+    for wanted in goals {
+      words = word_advice(advise(folded, wanted), folded)
+      expect words.starts_with("Air first. 1 dip left.") and words.size < 80
     }
   }
 }

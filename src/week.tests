@@ -326,6 +326,15 @@ test "the sun sets on the question about a fresh cloth" {
   expect player.sees("The sun has set.") and player.state.day.purchases.is_empty()
 }
 
+test "a sale at sunset needs saving, though no key was pressed" {
+  var player = Player.in_week()
+  before = player.state
+  player.skip(299s)
+  expect not player.state.needs_saving(before)
+  player.skip(1s)
+  expect player.state.needs_saving(before)
+}
+
 test "nothing can be bought for an empty rope" {
   var player = Player.in_week()
   player.press("\ry\r\r".repeat(9) + "\t" + each("h", "x"))

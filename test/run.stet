@@ -1,6 +1,7 @@
 // Types into the built program, PROGRAM, on a terminal of its own, and checks what it draws.
 //
-// It plays one order. Whole screens and whole afternoons are tested with a ui.Session.
+// It plays one order, and keeps a week on a real disk. Whole screens and whole afternoons are
+// tested with a ui.Session.
 import exec
 import net
 import settings
@@ -15,17 +16,20 @@ fn wait_for(terminal: net.Conn, edit screen: tui.Pane, text: Str) {
   }
 }
 
-fn main() {
-  program = settings.program("PROGRAM") else panic("PROGRAM isn't set")
-  options = exec.Start {
+fn on_terminal() -> exec.Start {
+  exec.Start {
     input: :terminal,
     output: :terminal,
+    error: :terminal,
     rows: 24,
     columns: 80,
     input_permit: exec.any_input(),
   }
+}
 
-  :started(child) = exec.start(program, options) else panic("it didn't start")
+fn play_one_order() {
+  program = settings.program("PROGRAM") else panic("PROGRAM isn't set")
+  :started(child) = exec.start(program, on_terminal()) else panic("it didn't start")
   terminal = Exec.stream(child, :input) else panic("it has no terminal")
   var screen = tui.Pane.new(80, 24, 0)
   wait_for(terminal, edit screen, "apprentice")
@@ -49,4 +53,32 @@ fn main() {
   // Read to the end, since it can't end while the terminal's buffer is full.
   while tasks.limit_waits(10s, () => terminal.next()) is not none {}
   if not exec.wait_for_end(child) is :exited(0) { panic("it didn't end cleanly") }
+}
+
+// Each game is killed, so the second has only what the first had saved.
+fn keep_a_week() {
+  program = settings.text("PROGRAM") else panic("PROGRAM isn't set")
+  command: exec.Command = "{program} --week week --seed 7"
+  for (keys, purse) in [("\rh", 16), ("\r\th", 12)] {
+    :started(child) = exec.start(command, on_terminal()) else panic("it didn't start")
+    terminal = Exec.stream(child, :input) else panic("it has no terminal")
+    var screen = tui.Pane.new(80, 24, 0)
+    wait_for(terminal, edit screen, "on day 1 of 5")
+    terminal.add(keys.bytes)
+    wait_for(terminal, edit screen, "purse {purse}")
+
+    :started(rival) = exec.start(command, on_terminal()) else panic("it didn't start")
+    rival_terminal = Exec.stream(rival, :input) else panic("it has no terminal")
+    screen = tui.Pane.new(80, 24, 0)
+    wait_for(rival_terminal, edit screen, "open in another game")
+    if not exec.wait_for_end(rival) is :exited(1) { panic("a second game wasn't refused") }
+
+    _ = Exec.signal(child, :kill, group: false)
+    _ = exec.wait_for_end(child)
+  }
+}
+
+fn main() {
+  play_one_order()
+  keep_a_week()
 }
