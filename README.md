@@ -5,8 +5,9 @@ sunset. Dip, air, fold and reverse each cloth until its eight strips match the b
 its customer wants.
 
     stet build
-    tmp/main             # a new pile of orders
-    tmp/main --seed 7    # the same pile each time
+    tmp/main                   # a new pile of orders
+    tmp/main --seed 7          # the same pile each time
+    tmp/main --week my.week    # five afternoons, kept in that file
 
 It needs a terminal of 80 by 24, and looks best in true color. Every shade also has a number, so it
 can be played with no color at all. In a smaller terminal the afternoon waits, and `q` works as
@@ -25,7 +26,8 @@ The pit has room for eight strips at once, so soak one cloth while the other air
 | f | Fold it. Choose the crease with ↑ ↓ and press f again, or type how many rows to fold up |
 | r, u | Reverse it, or unfold it completely |
 | Enter | Hand it over |
-| h | Show the master's method for this order |
+| h | Show the master's method for this order. In a week, buy advice |
+| x | In a week, buy a fresh cloth |
 | p, q | Pause. A second q quits |
 
 For example, "River" is `0 0 2 2 2 2 0 0`. Press `f` `f` to fold the cloth in half, so that its
@@ -34,6 +36,23 @@ way again, let it air, and press Enter.
 
 An exact cloth earns its full price. One that's 1, 2 or 3 shades off in all earns 60%, 40% or 20%,
 and anything worse earns nothing. Every pile is worth 400 cowries.
+
+## A week
+`--week FILE` plays five afternoons. If the file doesn't exist, a week begins, from `--seed N` or a
+random number. Day 1 is pile N. Later days have new patterns, from 2 dips up to 6, at 20 cowries a
+dip. By then you'll need both ropes to beat the sun.
+
+Your purse starts at 20, gains every payment and carries over. End the week with 1800 to become a
+journeyman, or 3000 for a pit of your own. The orders are worth 3600 in all.
+
+- `h` buys advice on the held order, once, for a fifth of its price. It follows the cloth as it
+  stands, with the fewest dips left and the next one. If the cloth needs no more dips, or none can
+  make it exact, `h` says so for nothing.
+- `x` and then `y` throws the held cloth away, and hangs a fresh one for 10.
+
+The week is saved at each sale, purchase, pause, new day and exit. A file that's damaged, holds
+another `--seed` or is open in another game is refused and left alone. If a save fails, play goes on,
+and the screen says so until one succeeds.
 
 ## What's proved
 **Dyeing**
@@ -63,6 +82,18 @@ and anything worse earns nothing. Every pile is worth 400 cowries.
 - An exact cloth earns its full price, a near miss 60%, 40% or 20% of it, and anything worse or
   undyed earns nothing. The takings are the sum of those payments.
 
+**A week**
+- The purse is 20, plus payments, less purchases. It carries over whole, and is never negative.
+- Only `h` buys advice, for a fifth of the price, and only if the order has none yet. No way is put
+  into words for an order whose advice hasn't been bought.
+- Only `y`, straight after `x`, buys a fresh cloth, for 10, and never in place of a white one. The
+  order, its advice and the other cloth stay as they were.
+- The advised moves and depth are possible for the cloth, and that dip takes one off the count of
+  dips left. That the count is right is only tested.
+- What's encoded for a save reads back with the same number, day, clock, cloths, held rope, purse,
+  advice and waiting customer. Getting it to the disk and back is only tested.
+- Without a week, nothing is bought.
+
 **Time**
 - The afternoon waits on the instructions, while a customer looks at a cloth, and while the terminal
   is too small. At the pit it runs for both cloths, one tick for each beat of a 100 ms timer. Commands
@@ -72,8 +103,8 @@ and anything worse earns nothing. Every pile is worth 400 cowries.
   ropes go to their customers as they are.
 
 **Quitting, and a small terminal**
-- At any size, `q` quits on the instructions and in the evening, and anywhere else it only pauses.
-  None of the game's other keys quits, and time alone never brings up the instructions.
+- At any size, `q` quits on the instructions, in the evening and on the ledger, and anywhere else it
+  only pauses. None of the game's other keys quits, and time alone never brings up the instructions.
 - While the terminal is too small, no time passes and no cloth is moved, dyed or sold. Of the game's
   keys, only `q` does anything.
 
@@ -88,7 +119,13 @@ terminal library reports them. Apart from that choice of color, they say nothing
 - Every pattern can be dyed exactly, and the slowest pile can be finished before sunset.
 - How the pile is dealt, how `n` starts another afternoon, the hints, and which crease `f` and the
   arrows offer.
-- Which key gives which command, apart from Enter, `y` and `q`.
+- Which key gives which command, apart from Enter, `y`, `h`, `x` and `q`.
+- The fewest dips, for every pattern with no shade above 4, against a search that handles a real
+  cloth. That the advice takes the fewest moves, and that following it makes a cloth exact and
+  finishes every day before sunset.
+- That a week's later patterns are new and take the dips that they say, and the ledger's figures.
+- When a week is saved, which files are refused, and the lock. These run on a simulated machine, with
+  kills, power cuts, a failing disk and several games at once.
 - The drawing, including that the screen shows both cloths as they are, the advice on the cards, and
   what a small terminal says about `q`.
 - That the six shades look different and get darker, that soaked cloth looks green, and that the
@@ -100,3 +137,4 @@ terminal library reports them. Apart from that choice of color, they say nothing
 
 ## What's checked as it runs
 Some arithmetic and indexes in the drawing aren't proved safe, and are checked as the game runs.
+So is that the advice finds a next dip whenever some are left.
