@@ -1,4 +1,3 @@
-import arrays
 import ./dips
 import ./looks { Cell, gets_clearly_darker, on_xterm }
 import ./orders { Order }
@@ -635,9 +634,12 @@ test "the longest advice fits on the screen" {
   var goals = Set<dips.Wanted>()
   for route in routes {
     for depth in 1..=8 {
-      goals.add(
-        arrays.map(route.folding.levels, level => strip.Shade(if level < depth { 2 } else { 1 }))
-      )
+      var goal: cloth.Bands = [1; 8]
+      for i, level in route.folding.levels {
+        if level < depth { goal[i] = 2 }
+      }
+
+      goals.add(goal)
     }
   }
 
