@@ -81,3 +81,5 @@
 - After a save fails, every screen says so, even a small one. It's tried again when the next is due.
 - If the save on quitting fails, the status is 1, even after Ctrl-C. A signal such as SIGTERM or a
   hangup saves the week too, and the game then ends by that signal.
+- If the file is removed or replaced during play, the next save puts the week back there, unless
+  another game has that file open. A file that's named by a link is saved where the link leads.
