@@ -1,8 +1,8 @@
 # Notes
 
 ## Open questions about the spec
-- After a perfect day the master still says, "Tomorrow you'll have a pit of your own." In a week,
-  only the ledger decides that. Should he say something else there?
+- What should `z` do if it would lower the cloth into room that the other cloth has since taken? Rule
+  7 comes first, so it's refused as a dip would be, and the move can be taken back once there's room.
 
 ## Rules that must always hold
 1. A strip gets darker only by its own finished soaking and then its own finished airing.
@@ -24,6 +24,8 @@
 15. Stopping and reopening a week changes nothing. Even a killed game reopens at its last save.
 16. A file that's refused is left untouched, and two games never have the same week open.
 17. Without `--week`, nothing is bought and nothing is saved.
+18. A move that's taken back leaves the cloth hanging exactly as it did before that move.
+19. `z` never changes the other cloth, the purse or the clock.
 
 ## Other rules
 - The pit has room for eight strips, from both cloths together.
@@ -59,6 +61,23 @@
   true, as far as there's room.
 - A pile has two patterns from each of five grades, easiest first, at 20 to 60 cowries.
 - Without `--week`, hints are free, `x` means nothing, and `n` uses the next pile number.
+- After a perfect day in a week, the master says, "I couldn't have dyed them better myself." Only
+  without `--week` does he promise a pit.
+
+### Taking a move back
+- At the pit, `z` returns the held cloth to the folding, way up and depth that it had before its last
+  move. It's free and takes no time. Away from the pit it does nothing.
+- A move is a change of depth, a fold, a reverse or an unfold. The lift when `f` offers a crease is a
+  move of its own. A command that's refused, or leaves the cloth hanging as it was, isn't one. Nor is
+  reversing a bundle that's one row long and clear of the dye, since no strip changes its place.
+- Each cloth remembers its own last move, however long ago that was, and a saved week keeps it. `z`
+  uses it up, unless that `z` is refused.
+- A new order's cloth has no last move. Nor has a fresh one, or one in a week that was saved before
+  the game had `z`. With none, `z` is refused: "There's no move to take back." On an empty rope it's
+  refused as `r` is.
+- Only how the cloth hangs goes back. Dye, sales and purchases stand, and a soaking or an airing that
+  the move interrupted is still lost. `z` interrupts the strips that it takes into or out of the dye.
+- `z` withdraws a question or an offered crease, even if it's then refused.
 
 ### A week
 - Day 1 is pile N. Each later day D has five orders that take D dips at the fewest, and then five
