@@ -61,7 +61,7 @@ pub fn draw(edit frame: Frame, day: Afternoon, seed: u32, in_week: Week?, palett
   paint.centered(
     edit frame,
     20,
-    "The master says, \"{praise(day.earned(), worth)}\"",
+    "The master says, \"{praise(day.earned(), worth, is_week: in_week is not none)}\"",
     ink(paint.cream),
   )
 }
@@ -84,7 +84,9 @@ fn draw_sample(edit frame: Frame, column: Int, bands: Bands, palette: ColorSuppo
   }
 }
 
-fn praise(earned: Int, worth: Int) -> Str {
+fn praise(earned: Int, worth: Int, is_week: Bool) -> Str {
+  // In a week, only the ledger can award a pit.
+  if earned == worth and is_week { return "I couldn't have dyed them better myself." }
   if earned == worth { return "Tomorrow you'll have a pit of your own." }
   if earned * 4 >= worth * 3 { return "I'd sell these at Kurmi market under my own name." }
   if earned * 2 >= worth { return "Your hands are turning blue. That's a good sign." }

@@ -378,6 +378,7 @@ test "even the slowest pile can be dyed exactly before sunset, one cloth at a ti
   player.finish_pile()
   expect player.screen().contains("The pile is done") and player.screen().count("✓") == 10
   expect player.screen().contains("You earned 400 of 400 cowries.")
+  expect player.screen().contains(`The master says, "Tomorrow you'll have a pit of your own."`)
 }
 
 test "the instructions pause the afternoon" {

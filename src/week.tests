@@ -36,6 +36,7 @@ test "a week of white cloths ends on a ledger, where only q works" {
     player.give_up_day()
     expect player.sees("You earned 0 of {worth} cowries.")
     expect player.sees("You spent 0, and your purse is 20.")
+    expect player.sees("The pit has waited five hundred years.")
     expect player.sees(if i < 4 { "n next day" } else { "n the week's ledger" })
     player.press("n")
   }
@@ -203,6 +204,7 @@ test "with all fifty advised the week ends at 2900, and with none on day 2 at 30
     }
 
     expect player.sees("The pile is done")
+    expect player.row(20) == `The master says, "I couldn't have dyed them better myself."`
     if day == 1 { expect player.sees("You spent 80, and your purse is 340.") }
     player.press("n")
   }
