@@ -12,11 +12,19 @@ pub type Depth = Int where 0 <= it <= strip_count
 // What the dyer's hands can do. A fold names how many levels are brought up from the bottom.
 pub type Move = hang(Depth) | fold(Depth) | reverse | unfold
 
+// How a cloth hangs. Its folding also says which way up it is.
+pub type Position { pub readonly folding: Folding, pub readonly depth: Depth }
+  claim @depth <= @folding.height
+
+pub Position is Bytes
+
 // The strips stay in their original order, however they're folded.
 pub type Cloth {
   pub readonly strips: [Strip; strip_count],
   pub readonly folding: Folding,
   pub readonly depth: Depth,
+  // This is none if there's no move to take back.
+  pub readonly before_last_move: Position? = none,
 }
   claim @depth <= @folding.height
   // No part of a soaking survives a moment in the air, and no part of an airing one in the dye.
@@ -32,6 +40,8 @@ pub fn Cloth.new() -> Cloth {
 
   Cloth { strips: [Strip.new(); strip_count], folding: Folding.flat(), depth: 0 }
 }
+
+pub fn Cloth.position(self) -> Position { Position { folding: @folding, depth: @depth } }
 
 pub fn Cloth.is_in_dye(self, strip: Int) -> Bool {
   require 0 <= strip < strip_count
@@ -142,19 +152,29 @@ pub fn Cloth.after_move(self, move: Move) -> Cloth? {
   }
 
   match move {
-    :hang(depth) => if depth <= @folding.height { @rehung(@folding, depth) } else { none }
-    :fold(flap) => if @folding.can_fold(flap) { @rehung(@folding.folded(flap), 0) } else { none }
-    :reverse => @rehung(@folding.reversed(), 0)
-    :unfold => @rehung(Folding.flat(), 0)
+    :hang(depth) => if depth <= @folding.height { @moved_to(@folding, depth) } else { none }
+    :fold(flap) => if @folding.can_fold(flap) { @moved_to(@folding.folded(flap), 0) } else { none }
+    :reverse => @moved_to(@folding.reversed(), 0)
+    :unfold => @moved_to(Folding.flat(), 0)
   }
 }
 
-fn Cloth.rehung(self, folding: Folding, depth: Depth) -> Cloth {
+// Leaving the cloth as it hung doesn't count as its last move.
+fn Cloth.moved_to(self, folding: Folding, depth: Depth) -> Cloth {
   proved require depth <= folding.height
 
+  position = Position { folding, depth }
+  if position == @position() { self } else { @rehung(position, before_last_move: @position()) }
+}
+
+// Returns the cloth with its last move taken back, or none if it has no last move.
+pub fn Cloth.taken_back(self) -> Cloth? { @rehung(try @before_last_move, before_last_move: none) }
+
+fn Cloth.rehung(self, position: Position, before_last_move: Position?) -> Cloth {
+  Position { folding, depth } = position
   var strips = @strips
   for i, strip in @strips { strips[i] = strip.placed(folding.levels[i] < depth) }
-  Cloth { strips, folding, depth }
+  Cloth { strips, folding, depth, before_last_move }
 }
 
 pub fn Cloth.after_tick(self) -> Cloth {

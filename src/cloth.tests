@@ -96,3 +96,47 @@ test "the strips that stay under go on soaking while the cloth is moved" {
   cloth.wait(50)
   expect cloth.bands() == [0, 0, 0, 0, 0, 0, 1, 1]
 }
+
+fn Cloth.take_back(edit self) { self = @taken_back() else panic("there was no move") }
+
+test "any move can be taken back, however long ago it was, but only once" {
+  var cloth = Cloth.new()
+  expect cloth.taken_back() is none
+  for move in [Move.fold(3), :reverse, :hang(2)] { cloth.make(move) }
+  before = cloth
+  cloth.make(each(Move.hang(0), Move.hang(5), Move.fold(1), Move.reverse, Move.unfold))
+  cloth.wait(each(0, 1000))
+  cloth.take_back()
+  expect cloth.folding == before.folding and cloth.depth == 2 and cloth.taken_back() is none
+}
+
+test "leaving a cloth as it hung isn't a move" {
+  var cloth = Cloth.new()
+  cloth.make(each(Move.hang(0), Move.unfold))
+  expect cloth.taken_back() is none
+  for flap in [4, 2, 1] { cloth.make(:fold(flap)) }
+  cloth.make(each(Move.hang(0), Move.reverse))
+  cloth.take_back()
+  expect cloth.folding.height == 2
+}
+
+test "taking back a dip leaves its dye" {
+  var cloth = Cloth.new()
+  cloth.make(:hang(3))
+  cloth.wait(30)
+  cloth.take_back()
+  cloth.wait(50)
+  expect cloth.bands() == [0, 0, 0, 0, 0, 1, 1, 1]
+}
+
+test "taking back a lift doesn't give back the soaking that it interrupted" {
+  var cloth = Cloth.new()
+  cloth.make(:hang(4))
+  cloth.wait(29)
+  cloth.make(:hang(2))
+  cloth.take_back()
+  cloth.wait(29)
+  expect cloth.bands_when_aired() == [0, 0, 0, 0, 0, 0, 1, 1]
+  cloth.wait(1)
+  expect cloth.bands_when_aired() == [0, 0, 0, 0, 1, 1, 1, 1]
+}

@@ -17,14 +17,17 @@ test "no method of the master's has fewer dips" {
     and count <= patterns.method(pattern).count(move => move is :hang(_))
 }
 
-// The model handles a real cloth. It returns the fewest moves to each folding.
-fn moves_by_hand(start: Cloth) -> Map<Cloth, Int> {
+// The model handles a real cloth. For each folding, it returns that cloth and the fewest moves.
+fn moves_by_hand(start: Cloth) -> Map<Folding, (Cloth, Int)> {
   moves = [Move.unfold, Move.reverse] + List.filled_by(9, flap => Move.fold(flap))
-  var found = Map<Cloth, Int>(), latest: List<Cloth> = [start], count = 0
+  var found = Map<Folding, (Cloth, Int)>(), latest: List<Cloth> = [start], count = 0
   while not latest.is_empty() {
-    for piece in latest { found[piece] = count }
-    next = latest.flat_map(piece => moves.filter_map(move => piece.after_move(move)))
-    latest = Set.of(next.filter(piece => not found.has(piece))).keys()
+    for piece in replace(edit latest, []) {
+      if found.has(piece.folding) { continue }
+      found[piece.folding] = (piece, count)
+      latest.append(moves.filter_map(move => piece.after_move(move)))
+    }
+
     count += 1
   }
 
@@ -42,13 +45,15 @@ fn after_moves(start: Cloth, moves: [Move]) -> Cloth {
 
 test "from every folding, the routes reach every other by the fewest moves, nearest first" {
   set_time_limit(120s)
-  for start, _ in moves_by_hand(Cloth.new()) {
+  for _, (start, _) in moves_by_hand(Cloth.new()) {
     (routes, by_hand) = (routes_from(start.folding), moves_by_hand(start))
     expect Set.of(routes.map(route => route.folding)).size == 183 and by_hand.size == 183
     expect routes.map(route => route.moves.size).is_sorted()
     for route in routes {
       piece = after_moves(start, route.moves)
-      expect piece.folding == route.folding and by_hand.get(piece) == route.moves.size
+      expect piece.folding == route.folding
+        and by_hand.get(piece.folding) is some((_, count))
+        and count == route.moves.size
     }
   }
 }
@@ -56,7 +61,7 @@ test "from every folding, the routes reach every other by the fewest moves, near
 test "every count matches trying one dip, then two, and so on" {
   set_time_limit(120s)
   var soakings = Set<List<Int>>()
-  for piece, _ in moves_by_hand(Cloth.new()) {
+  for _, (piece, _) in moves_by_hand(Cloth.new()) {
     for depth in 1..=8 {
       hung = piece.after_move(:hang(depth)) else continue
       soakings.add([0, 1, 2, 3, 4, 5, 6, 7].filter(i => hung.is_in_dye(i)))

@@ -602,7 +602,8 @@ fn every_folding() -> List<Player> {
     for keys in ["r", "f1", "f2", "f3", "f4", "f5", "f6", "f7"] {
       var next = copy players[done]
       next.press(keys + " ")
-      if players.all(known => known.state != next.state) { players.push(next) }
+      folding = next.state.day.left?.cloth.folding
+      if players.all(known => known.state.day.left?.cloth.folding != folding) { players.push(next) }
     }
 
     done += 1
