@@ -49,6 +49,7 @@ pub type Refusal =
   | empty_rope
   | too_short
   | pit_full
+  | no_last_move
   | still_green
   | too_dear(cost: Int)
   | needs_no_dips
@@ -222,8 +223,22 @@ pub fn Afternoon.make_move(edit self, side: Side, move: Move) {
   if @is_sunset() { fail Refusal.after_sunset }
   job = @job(side) else fail Refusal.empty_rope
   moved = job.cloth.after_move(move) else fail Refusal.too_short
-  if moved.strips_in_dye() + room_taken(@job(side.other())) > pit_room { fail Refusal.pit_full }
+  @check_room(side, moved)
   @set_job(side, Job { ..job, cloth: moved })
+}
+
+// The other cloth may since have taken the room that this one had. The move is then kept for later.
+pub fn Afternoon.take_back(edit self, side: Side) {
+  if @is_sunset() { fail Refusal.after_sunset }
+  job = @job(side) else fail Refusal.empty_rope
+  restored = job.cloth.taken_back() else fail Refusal.no_last_move
+  @check_room(side, restored)
+  @set_job(side, Job { ..job, cloth: restored })
+}
+
+// Fails if the cloth wouldn't fit in the pit from this rope.
+fn Afternoon.check_room(self, side: Side, piece: Cloth) {
+  if piece.strips_in_dye() + room_taken(@job(side.other())) > pit_room { fail Refusal.pit_full }
 }
 
 // Returns what handing over this rope's cloth would come to. A green cloth has to air first, except

@@ -51,6 +51,7 @@ test "at sunset a cloth goes as it is, and no new one is hung" {
   day.wait(500)
   expect day.is_sunset()
   expect day.make_move(:left, :hang(1)) fails :after_sunset
+  expect day.take_back(:left) fails :after_sunset
   expect day.hand_over(:left).dyed == [0; 8] and day.left is none and day.pile.size == 1
 }
 

@@ -21,6 +21,7 @@ pub type Command =
   | fold
   | reverse
   | unfold
+  | take_back
   | confirm
   | yes
   | again
@@ -91,6 +92,7 @@ spec fn App.is_refusal_true(self) -> Bool {
     :empty_rope => @day.job(@side) is none
     :too_short => @day.job(@side) is not none
     :pit_full => @day.job(@side.other()) is some(job) and job.cloth.depth > 0
+    :no_last_move => @day.job(@side) is some(job) and job.cloth.before_last_move is none
     :still_green => @day.job(@side) is some(job) and job.cloth.is_green()
     :too_dear(cost) => @week is some(this_week) and cost > this_week.balance(@day)
     :needs_no_dips => @day.job(@side) is some(job) and job.dips_left() == 0
@@ -247,7 +249,7 @@ fn has_lapsed(reason: Refusal, held: Job) -> Bool {
     :needs_no_dips => held.dips_left() != 0
     :spoiled => held.dips_left() is not none
     :still_white => not held.cloth.is_white()
-    :after_sunset | :empty_rope | :too_short | :pit_full | :too_dear(_) => false
+    :after_sunset | :empty_rope | :too_short | :pit_full | :no_last_move | :too_dear(_) => false
   }
 }
 
@@ -333,11 +335,16 @@ spec fn App.advice_after(self, command: Command, held: Job) -> AdviceState {
   }
 }
 
-// The held cloth after a command. It moves if it's asked to, is long enough and has room.
+// This is none if the command asks for no move, or for one that the cloth can't make or take back.
+spec fn App.cloth_asked_for(self, command: Command, held: Cloth) -> Cloth? {
+  if command is :take_back and @is_at_pit() { return held.taken_back() }
+  held.after_move(try @move_for(command, held))
+}
+
+// The held cloth after a command. It moves if it's asked to, is able to and has room.
 spec fn App.cloth_after(self, command: Command, held: Cloth) -> Cloth {
   if @purchase_for(command) is some(:fresh_cloth) { return Cloth.new() }
-  move = @move_for(command, held) else return held
-  moved = held.after_move(move) else return held
+  moved = @cloth_asked_for(command, held) else return held
   beside = @day.job(@side.other())?.cloth.strips_in_dye() else 0
   if moved.strips_in_dye() + beside <= 8 { moved } else { held }
 }
@@ -571,6 +578,7 @@ fn App.work(edit self, command: Command) {
     :fold => @start_fold()
     :reverse => @move(:reverse)
     :unfold => @move(:unfold)
+    :take_back => @day.take_back(@side)
     :confirm => @offer_cloth()
     :hint if @week is some(this_week) => @day.ask_advice(@side, this_week.purse(@day))
     :hint => @is_hint_shown = not @is_hint_shown

@@ -2,6 +2,7 @@
 import colors { ColorSupport }
 import extra/term_ui as ui
 import extra/tui { Frame }
+import ./afternoon { Side }
 import ./app { App }
 import ./view { show }
 
@@ -41,4 +42,15 @@ pub fn Player.dip(edit self, depth: Int) {
   @skip(3s)
   @press(" ")
   @skip(5s)
+}
+
+// The letters of the strips on one row of one half of the pit.
+pub fn letters_on(screen: Str, side: Side, row: Int) -> Text {
+  start = if side is :left { 24 } else { 40 }
+  var letters = ""
+  for char in screen.lines()[row].char_list()[start..start + 15] {
+    if char is 'a'..='h' { letters.push_char(char) }
+  }
+
+  letters
 }

@@ -107,6 +107,7 @@ fn command_for_char(char: Char) -> Command? {
     'f' => :fold
     'r' => :reverse
     'u' => :unfold
+    'z' => :take_back
     'y' => :yes
     'n' => :again
     'p' | '?' => :pause
@@ -274,6 +275,7 @@ fn explain(refusal: Refusal) -> Text {
     :empty_rope => "There's no cloth on this rope."
     :too_short => "The cloth is too short for that."
     :pit_full => "There's no room in the pit. Raise the other cloth first."
+    :no_last_move => "There's no move to take back."
     :still_green => "This cloth is still green. Let it air until it's blue."
     :too_dear(cost) => "That costs {cost} cowries, and you can't afford it."
     :needs_no_dips => "This cloth needs no more dips."

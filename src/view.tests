@@ -2,7 +2,7 @@ import ./dips
 import ./looks { Cell, gets_clearly_darker, on_xterm }
 import ./orders { Order }
 import ./patterns { Pattern }
-import ./playing { Player }
+import ./playing { Player, letters_on }
 
 const up = "\x1b[A"
 const down = "\x1b[B"
@@ -38,17 +38,6 @@ fn card_line(screen: Str, side: Side, index: Int) -> Text {
 }
 
 fn Player.letters_on(edit self, row: Int) -> Text { letters_on(@screen(), :left, row) }
-
-// The letters of the strips on one row of one half of the pit.
-fn letters_on(screen: Str, side: Side, row: Int) -> Text {
-  start = if side is :left { 24 } else { 40 }
-  var letters = ""
-  for char in screen.lines()[row].char_list()[start..start + 15] {
-    if char is 'a'..='h' { letters.push_char(char) }
-  }
-
-  letters
-}
 
 test "the arrows and the digits set the depth, and Space lifts the cloth" {
   var player = Player.at_pit()
@@ -429,7 +418,7 @@ test "a customer waits through a pause, by day or after sunset" {
 
 test "an empty rope says so, and q quits once the day is done" {
   var player = Player.at_pit([:wet_hem])
-  player.press(right + each("4", "f", "r", "u", "\r", up, down))
+  player.press(right + each("4", "f", "r", "u", "z", "\r", up, down))
   expect player.screen().contains("There's no cloth on this rope.")
   player.press(left + "\ry\r\r")
   expect player.screen().contains("The pile is done") and not player.session.has_quit()
@@ -490,6 +479,7 @@ const playing_keys: List<Text> = [
   "f7",
   "r",
   "u",
+  "z",
   "\t",
   "\r",
   "\ry\r\r",

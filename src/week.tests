@@ -45,7 +45,7 @@ test "a week of white cloths ends on a ledger, where only q works" {
   for day in 1..=5 { expect player.row(7 + day) == "Day {day} 0 0 0" }
 
   before = player.state
-  player.press("nphxy4fru?\t\r \x1b")
+  player.press("nphxy4fruz?\t\r \x1b")
   player.wait(1s)
   expect player.state == before
   if each(true, false) {
@@ -306,7 +306,7 @@ test "any other command withdraws the question about a fresh cloth" {
   var player = Player.in_week()
   player.dip(4)
   player.press("x")
-  player.press(each("\x1b", "\t\t", "1", " ", "f", "r", "h", "n", "p\r"))
+  player.press(each("\x1b", "\t\t", "1", " ", "f", "r", "z", "h", "n", "p\r"))
   player.press("y")
   expect player.purse() == 20 and player.state.day.left?.cloth.is_white() == false
 }
@@ -381,7 +381,7 @@ type Input =
 
 type KeyIndex = Int where 0 <= it < playing_keys.size
 
-const playing_keys = "1248 fru\t\r\x1bhxypn"
+const playing_keys = "1248 fruz\t\r\x1bhxypn"
 
 // Calls `check` after each key or wait, with the state from before it, and the key if there was
 // one.

@@ -91,6 +91,18 @@ test "a week reopens as it was, however it was stopped" with scenarios {
   })
 }
 
+test "both cloths' last moves can be taken back after a week is reopened" with scenarios {
+  on_machine(() => {
+    first = start_at_pit()
+    first.type_text("3r\t2fqq")
+    expect first.wait_for_exit(1s) == 0
+
+    second = start_at_pit()
+    press(second, "z", "2 of 8 strips")
+    press(second, "\tz", "5 of 8 strips")
+  })
+}
+
 test "a game that's killed before a customer reopens with her waiting" with scenarios {
   on_machine(() => {
     first = start_at_pit()
