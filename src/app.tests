@@ -140,6 +140,14 @@ test "z does nothing during a pause, after sunset or in the evening" {
   expect player.state == before
 }
 
+test "the key help and the instructions mention z" {
+  var player = Player.at_pit(with_or_without_week())
+  expect player.screen().lines()[22].trim()
+    == "←→ rope  ↑↓ 1-8 dip  Space lift  f fold  r reverse  u unfold  z take back"
+  player.press("p")
+  expect player.screen().contains("z takes back the held cloth's last move, but not its dye.")
+}
+
 // Each is a key, and then some ticks. They're all over before sunset.
 type Turns = List<(KeyIndex, Ticks)> where it.size <= 50
 type Ticks = Int where 0 <= it <= 50

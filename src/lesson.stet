@@ -29,12 +29,13 @@ pub fn draw(edit frame: Frame, in_week: Week?, palette: ColorSupport) {
   frame.put(margin, 5, opening, ink(paint.cream))
   frame.put(margin, 6, "Match each customer's bands of blue before the sun sets.", ink(paint.cream))
 
-  (shown, rows_each) = if in_week is none { (topics(), 3) } else { (topics() + week_topics(), 2) }
-  for i, (topic, first, second) in shown {
-    row = 8 + rows_each * i
+  (shown, gap) = if in_week is none { (topics(), 1) } else { (topics() + week_topics(), 0) }
+  var row = 8
+  for (topic, first, second) in shown {
     frame.put(margin, row, topic, ink(paint.gold, bold: true))
     frame.put(margin + 7, row, first, ink(paint.cream))
     frame.put(margin + 7, row + 1, second, ink(paint.faded))
+    row += gap + if second.is_empty() { 1 } else { 2 }
   }
 }
 
@@ -60,6 +61,7 @@ fn topics() -> List<(Text, Text, Text)> {
       "You have two ropes, so soak one cloth while the other airs.",
       "The pit has room for {pit_room} strips at once.",
     ),
+    ("Undo", "z takes back the held cloth's last move, but not its dye.", ""),
   ]
 }
 

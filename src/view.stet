@@ -235,7 +235,7 @@ fn keys_for(state: App) -> List<Text> {
     :reading(none) => ["[Enter] go to the pit  [q] quit", "The sun waits while you read."]
     :reading(some(_)) => ["[Enter] go back  [q] quit", "Your customer waits while you read."]
     :working => [
-      "[←→] rope  [↑↓ 1-8] dip  [Space] lift  [f] fold  [r] reverse  [u] unfold",
+      "[←→] rope  [↑↓ 1-8] dip  [Space] lift  [f] fold  [r] reverse  [u] unfold  [z] take back",
       if state.week is none {
         "[Enter] hand over  [h] hint  [p] pause and help  [q] quit"
       } else {
