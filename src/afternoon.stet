@@ -229,6 +229,20 @@ pub fn Afternoon.make_move(edit self, side: Side, move: Move) {
 
 // The other cloth may since have taken the room that this one had. The move is then kept for later.
 pub fn Afternoon.take_back(edit self, side: Side) {
+  claim if fails { identical(self, old self) }
+  claim @job(side.other()) == old @job(side.other()) and is_no_lighter(@job(side), old @job(side))
+  claim @sales == old @sales and @pile == old @pile and @ticks == old @ticks
+
+  // In daylight, a last move is taken back exactly when the pit has room for that.
+  claim if not old @is_sunset()
+      and old @job(side) is some(job)
+      and job.cloth.taken_back() is some(restored)
+      and restored.strips_in_dye() + room_taken(old @job(side.other())) <= pit_room {
+    succeeds and @job(side) == Job { ..job, cloth: restored }
+  } else {
+    fails
+  }
+
   if @is_sunset() { fail Refusal.after_sunset }
   job = @job(side) else fail Refusal.empty_rope
   restored = job.cloth.taken_back() else fail Refusal.no_last_move

@@ -405,6 +405,15 @@ pub fn App.handle(edit self, command: Command) {
 
   claim is_new_day or @has_bought(before.purchase_for(command), before)
 
+  // `z` never changes the other cloth, the purse or the clock, and does nothing away from the pit.
+  claim if command is :take_back {
+    @day.job(before.side.other()) == before.day.job(before.side.other())
+      and (@week, @day.sales, @day.purchases)
+        == (before.week, before.day.sales, before.day.purchases)
+      and @day.ticks == before.day.ticks
+      and (before.is_at_pit() or self == App { ..before, refusal: none })
+  }
+
   // After sunset, all that's left is to give each cloth to its customer as it is.
   claim if not is_daylight {
     every side: Side {

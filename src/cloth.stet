@@ -37,6 +37,7 @@ pub Cloth is Bytes
 pub fn Cloth.new() -> Cloth {
   claim result.depth == 0 and is_in_original_order(result.folding)
   claim every strip in result.strips { strip.shade == 0 and strip.green == 0 }
+  claim result.before_last_move is none
 
   Cloth { strips: [Strip.new(); strip_count], folding: Folding.flat(), depth: 0 }
 }
@@ -102,6 +103,10 @@ spec fn is_in_original_order(folding: Folding) -> Bool {
   every i in 0..strip_count { folding.levels[i] == strip_count - 1 - i }
 }
 
+pub spec fn Cloth.hangs_like(self, other: Cloth) -> Bool {
+  @folding == other.folding and @depth == other.depth
+}
+
 // Returns the cloth after a move, or none if the bundle is too short for it. The cloth is lifted
 // clear of the dye to fold, reverse or unfold it.
 pub fn Cloth.after_move(self, move: Move) -> Cloth? {
@@ -151,6 +156,15 @@ pub fn Cloth.after_move(self, move: Move) -> Cloth? {
     }
   }
 
+  // It becomes the last move, unless it leaves the cloth hanging as it was.
+  claim if result is some(moved) {
+    if moved.hangs_like(self) {
+      moved.before_last_move == @before_last_move
+    } else {
+      moved.taken_back() is some(restored) and restored.hangs_like(self)
+    }
+  }
+
   match move {
     :hang(depth) => if depth <= @folding.height { @moved_to(@folding, depth) } else { none }
     :fold(flap) => if @folding.can_fold(flap) { @moved_to(@folding.folded(flap), 0) } else { none }
@@ -168,7 +182,18 @@ fn Cloth.moved_to(self, folding: Folding, depth: Depth) -> Cloth {
 }
 
 // Returns the cloth with its last move taken back, or none if it has no last move.
-pub fn Cloth.taken_back(self) -> Cloth? { @rehung(try @before_last_move, before_last_move: none) }
+pub fn Cloth.taken_back(self) -> Cloth? {
+  claim result?.position() == @before_last_move
+
+  // The move is used up, and no dye or lost time comes back with it.
+  claim if result is some(restored) {
+    restored.before_last_move is none and every i in 0..strip_count {
+      restored.strips[i] == @strips[i].placed(restored.folding.levels[i] < restored.depth)
+    }
+  }
+
+  @rehung(try @before_last_move, before_last_move: none)
+}
 
 fn Cloth.rehung(self, position: Position, before_last_move: Position?) -> Cloth {
   Position { folding, depth } = position
@@ -179,6 +204,7 @@ fn Cloth.rehung(self, position: Position, before_last_move: Position?) -> Cloth 
 
 pub fn Cloth.after_tick(self) -> Cloth {
   claim result.folding == @folding and result.depth == @depth
+  claim result.before_last_move == @before_last_move
 
   // What happens to a strip depends on that strip and its level alone.
   claim every i in 0..strip_count {
