@@ -25,6 +25,7 @@ The pit has room for eight strips at once, so soak one cloth while the other air
 | Space | Lift it clear |
 | f | Fold it. Choose the crease with ↑ ↓ and press f again, or type how many rows to fold up |
 | r, u | Reverse it, or unfold it completely |
+| z | Take back its last move |
 | Enter | Hand it over |
 | h | Show the master's method for this order. In a week, buy advice |
 | x | In a week, buy a fresh cloth |
@@ -33,6 +34,9 @@ The pit has room for eight strips at once, so soak one cloth while the other air
 For example, "River" is `0 0 2 2 2 2 0 0`. Press `f` `f` to fold the cloth in half, so that its
 middle hangs lowest. Press `2`, and Space when the card says "lift". Once it's blue, dip it the same
 way again, let it air, and press Enter.
+
+If your hand slips, `z` hangs the held cloth as it was before its last move. It's free, goes back
+only one move, and takes no dye out. To go back into the dye, the cloth needs room as usual.
 
 An exact cloth earns its full price. One that's 1, 2 or 3 shades off in all earns 60%, 40% or 20%,
 and anything worse earns nothing. Every pile is worth 400 cowries.
@@ -72,6 +76,14 @@ and the screen says so until one succeeds.
 - A digit folds the cloth only while a crease is being chosen, after `f`. Otherwise it dips it.
 - The pit never holds more than eight strips, counting every layer.
 
+**Taking a move back**
+- `z` returns the held cloth to exactly the folding, way up and depth that it had before its last
+  move. At the pit, that's refused only if there's no such move or no room, and nothing then moves.
+- A cloth keeps its last move through any wait, and any command that's refused or leaves it hanging
+  as it was. `z` uses it up, and a new order's cloth or a fresh one has none.
+- `z` changes no strip's shade or green, and never the other cloth, the sales, the purse or the
+  clock. It withdraws a question or a crease, and does nothing away from the pit.
+
 **Selling**
 - In daylight, only the held cloth is sold, and never while any strip is green. Enter sells an exact
   one. For any other it asks, and the cloth goes only if the next command is `y`, for the sale that
@@ -90,8 +102,8 @@ and the screen says so until one succeeds.
   order, its advice and the other cloth stay as they were.
 - The advised moves and depth are possible for the cloth, and that dip takes one off the count of
   dips left. That the count is right is only tested.
-- What's encoded for a save reads back with the same number, day, clock, cloths, held rope, purse,
-  advice and waiting customer. Getting it to the disk and back is only tested.
+- What's encoded for a save reads back with the same number, day, clock, cloths, last moves, held
+  rope, purse, advice and waiting customer. Getting it to the disk and back is only tested.
 - Without a week, nothing is bought.
 
 **Time**
@@ -126,6 +138,8 @@ terminal library reports them. Apart from that choice of color, they say nothing
 - That a week's later patterns are new and take the dips that they say, and the ledger's figures.
 - When a week is saved, which files are refused, and the lock. These run on a simulated machine, with
   kills, power cuts, a failing disk and several games at once.
+- That a week saved before the game had `z` still opens.
+- What the master says after a perfect day, and the words that refuse a `z`.
 - The drawing, including that the screen shows both cloths as they are, the advice on the cards, and
   what a small terminal says about `q`.
 - That the six shades look different and get darker, that soaked cloth looks green, and that the
