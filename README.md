@@ -51,7 +51,8 @@ journeyman, or 3000 for a pit of your own. The orders are worth 3600 in all.
 
 - `h` buys advice on the held order, once, for a fifth of its price. It follows the cloth as it
   stands, with the fewest dips left and the next one. If the cloth needs no more dips, or none can
-  make it exact, `h` says so for nothing.
+  make it exact, `h` says so for nothing. It assumes that you air each dip before the next, so it may
+  give up on a cloth that two soakings with one airing could save.
 - `x` and then `y` throws the held cloth away, and hangs a fresh one for 10.
 
 The week is saved at each sale, purchase, pause, new day and exit. A file that's damaged, holds
@@ -59,6 +60,9 @@ another `--seed` or is open in another game is refused and left alone. If a save
 and the screen says so until one succeeds.
 
 ## What's proved
+These rules name each command by its key. That the key gives that command is proved for Enter, `y`,
+`h`, `x` and `q`, and only tested for `z` and the rest. Time passes in ticks of a tenth of a second.
+
 **Dyeing**
 - Every cloth starts white. A strip darkens when, and only when, it finishes an airing after a
   finished soaking of its own, until it's as dark as it can be. No other strip affects it.
@@ -70,7 +74,8 @@ and the screen says so until one succeeds.
 - A cloth hangs at the depth that's asked for, folds at the crease that's asked for, and turns right
   over when it's reversed. Folding, reversing and unfolding lift it clear of the dye.
 - A fold brings together just the strips that mirror each other across the crease. They then hang at
-  the same depth until the cloth is unfolded, which restores the original order.
+  the same depth until the fold is taken back or the cloth is unfolded. Unfolding restores the
+  original order.
 - A command makes just its own move, with just the held cloth. In daylight, that's refused only if
   the bundle is too short for it or the pit has no room.
 - A digit folds the cloth only while a crease is being chosen, after `f`. Otherwise it dips it.
@@ -81,8 +86,9 @@ and the screen says so until one succeeds.
   move. At the pit, that's refused only if there's no such move or no room, and nothing then moves.
 - A cloth keeps its last move through any wait, and any command that's refused or leaves it hanging
   as it was. `z` uses it up, and a new order's cloth or a fresh one has none.
-- `z` changes no strip's shade or green, and never the other cloth, the sales, the purse or the
-  clock. It withdraws a question or a crease, and does nothing away from the pit.
+- `z` takes no dye out, and doesn't give back a soaking or an airing that the move interrupted.
+- `z` never changes the other cloth, the sales, the purse or the clock. It withdraws a question or a
+  crease, and does nothing away from the pit.
 
 **Selling**
 - In daylight, only the held cloth is sold, and never while any strip is green. Enter sells an exact
@@ -96,14 +102,14 @@ and the screen says so until one succeeds.
 
 **A week**
 - The purse is 20, plus payments, less purchases. It carries over whole, and is never negative.
-- Only `h` buys advice, for a fifth of the price, and only if the order has none yet. No way is put
-  into words for an order whose advice hasn't been bought.
+- Only `h` buys advice, for a fifth of the price, and only if the order has none yet. Until it's
+  bought, the game gives no advice or hint on how to dye that order.
 - Only `y`, straight after `x`, buys a fresh cloth, for 10, and never in place of a white one. The
   order, its advice and the other cloth stay as they were.
-- The advised moves and depth are possible for the cloth, and that dip takes one off the count of
-  dips left. That the count is right is only tested.
-- What's encoded for a save reads back with the same number, day, clock, cloths, last moves, held
-  rope, purse, advice and waiting customer. Getting it to the disk and back is only tested.
+- The advised moves and dip can be made once the pit has room, and take one off the count of dips
+  left. That the count is right is only tested, as is the answer that no dips can make a cloth exact.
+- A saved week reads back with the same number, day, clock, cloths, last moves, held rope, purse,
+  advice and waiting customer. Getting it to the disk and back is only tested.
 - Without a week, nothing is bought.
 
 **Time**
@@ -124,14 +130,14 @@ and the screen says so until one succeeds.
 - With 256 colors, the color that's chosen for a strip is green exactly while it holds green, and
   is otherwise its own shade's. That the shades are blue, and reach the screen so, is only tested.
 
-No command or tick can panic. The proofs take the keys, the timer and the terminal's size as the
-terminal library reports them. Apart from that choice of color, they say nothing about what's drawn.
+No command or tick can crash the game, though that isn't proved of the drawing or saving after it.
+The proofs take the keys, the timer and the terminal's size as the terminal library reports them.
+Apart from that choice of color, they say nothing about what's drawn.
 
 ## What's only tested
 - Every pattern can be dyed exactly, and the slowest pile can be finished before sunset.
 - How the pile is dealt, how `n` starts another afternoon, the hints, and which crease `f` and the
   arrows offer.
-- Which key gives which command, apart from Enter, `y`, `h`, `x` and `q`.
 - The fewest dips, for every pattern with no shade above 4, against a search that handles a real
   cloth. That the advice takes the fewest moves, and that following it makes a cloth exact and
   finishes every day before sunset.
