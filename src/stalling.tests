@@ -1,0 +1,153 @@
+// Runs whole games on a simulated machine, with a terminal that can stop taking output.
+import system { Stdout }
+import tasks
+import server/scenarios { HostProcess, read_file_bytes, start_command, wait }
+import ./app { App }
+import ./main as program
+import ./saved { SavedWeek }
+
+// `room` is how many more bytes the terminal will take, or none if it isn't stalled.
+type Buffer { room: Size? = none }
+
+shared port Line = Buffer { set_room, fit }
+
+fn Buffer.set_room(edit self, room: Size?) { @room = room }
+
+// Returns how many of this many bytes it takes now.
+fn Buffer.fit(edit self, size: Size) -> Size {
+  room = @room else return size
+  @room = max(room - size, 0)
+  min(room, size)
+}
+
+type StallingOutput {}
+
+StallingOutput is Stdout {
+  forward flush
+
+  // On a real terminal, this would block every task until the game was killed.
+  fn write(self, data: [u8]) {
+    if Line.fit(data.size) < data.size { tasks.quit(255) }
+    Stdout.write(data)
+  }
+
+  fn write_unbuffered(self, data: [u8], more_ms: Int) -> Stdout.write_unbuffered {
+    var sent = write_until_canceled(data)
+    if 0 < sent < data.size {
+      sent += tasks.uncanceled(Duration.from_ms(more_ms), () => write_until_canceled(data[sent..]))
+    }
+
+    if sent == data.size { :done } else if sent == 0 { :canceled } else { :torn(sent) }
+  }
+}
+
+// Returns how many bytes were written.
+fn write_until_canceled(data: [u8]) -> Size {
+  var sent = 0
+  while not tasks.is_canceled() {
+    taken = Line.fit(data.size - sent)
+    Stdout.write(data[sent..sent + taken])
+    sent += taken
+    if sent == data.size { break }
+    _ = tasks.sleep(10ms)
+  }
+
+  sent
+}
+
+fn main() -> u8 {
+  with Stdout = StallingOutput {} { program.main() }
+}
+
+// A key that handles a cloth, and then some ticks.
+type Turns = List<(KeyIndex, Ticks)> where it.size <= 6
+type Ticks = Int where 0 <= it <= 35
+type KeyIndex = Int where 0 <= it < handling_keys.size
+
+const handling_keys = "258 ruz\t"
+
+const handling_commands: List<app.Command> = [
+  :number(2),
+  :number(5),
+  :number(8),
+  :number(0),
+  :reverse,
+  :unfold,
+  :take_back,
+  :switch,
+]
+
+// Plays the turns in a new week, and returns what the rules make of them.
+fn play(game: HostProcess, turns: Turns) -> App {
+  var model = App.new_week(7)
+  model.handle(:confirm)
+
+  // Keys come halfway between two beats.
+  wait(50ms)
+  game.type_text("\r")
+  for (index, ticks) in turns {
+    game.type_text(handling_keys[index..index + 1])
+    model.handle(handling_commands[index])
+    wait(100ms * ticks)
+    for _ in 0..ticks { model.tick() }
+  }
+
+  wait(1ms)
+  model
+}
+
+fn on_disk() -> SavedWeek {
+  saved.decode(read_file_bytes("week") else []) else panic("no week")
+}
+
+// What else may come between the start of a stall and the signal.
+type Meanwhile = nothing | resize | continue_signal | control_c | control_z
+
+fn check_signal_saves(
+  turns: Turns,
+  room: u16,
+  meanwhile: Meanwhile,
+  delay: Ticks,
+  is_hangup: Bool,
+) {
+  with Line = Buffer {} {
+    scenarios.run(main, autostart: false, () => {
+      game = start_command("--week week --seed 7", has_terminal: true)
+      var model = play(game, turns)
+      Line.set_room(room)
+      match meanwhile {
+        :nothing => {}
+        :resize => game.resize(100, 30)
+        :continue_signal => game.signal(:cont)
+        :control_c => game.type_text("\x03")
+        :control_z => game.type_text("\x1a")
+      }
+
+      wait(100ms * delay + 1ms)
+      game.signal(if is_hangup { :hup } else { :term })
+      expect game.wait_for_exit(15s) is not none
+
+      // The afternoon may have run on until the signal.
+      kept = on_disk()
+      ticks_since = kept.day.ticks - model.day.ticks
+      expect 0 <= ticks_since <= delay
+      for _ in 0..ticks_since { model.tick() }
+      expect kept == model.to_saved()
+    })
+  }
+}
+
+test "after any play, a signal saves the week as it stands, wherever the terminal has stalled" (
+  turns: Turns,
+  room: u16,
+  meanwhile: Meanwhile,
+  delay: Ticks,
+  is_hangup: Bool,
+) with scenarios {
+  set_time_limit(120s)
+  check_signal_saves(turns, room, meanwhile, delay, is_hangup)
+}
+
+test "a signal saves the week, whatever else has happened during the stall" with scenarios {
+  check_signal_saves([(1, 1)], each(0, 10, 40), each(Meanwhile.all), each(0, 10), is_hangup: false)
+}
