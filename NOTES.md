@@ -26,6 +26,7 @@
 17. Without `--week`, nothing is bought and nothing is saved.
 18. A move that's taken back leaves the cloth hanging exactly as it did before that move.
 19. `z` never changes the other cloth, the purse or the clock.
+20. SIGTERM or a hangup saves the week, even while the terminal is stalled.
 
 ## Other rules
 - The pit has room for eight strips, from both cloths together.
@@ -94,11 +95,12 @@
   nothing, even with an empty purse. That stays until the next command, or until it's no longer so.
 - `x` and then `y` buys a fresh cloth for 10. A cloth with no blue or green is refused, even if it
   has begun to soak. Any other command withdraws the question, and then does what it usually does.
-- The week is saved when it begins, at each sale, purchase, pause, new day and exit, and when the
-  ledger is first shown. A terminal that becomes too small doesn't count as a pause.
+- The week is saved when it begins, at each sale, purchase, pause, new day and exit, at Ctrl-Z,
+  and when the ledger is first shown. A terminal that becomes too small doesn't count as a pause.
 - Stopping is like pausing, so it withdraws a question, a refusal or a crease that's being chosen.
 - After a save fails, every screen says so, even a small one. It's tried again when the next is due.
 - If the save on quitting fails, the status is 1, even after Ctrl-C. A signal such as SIGTERM or a
-  hangup saves the week too, and the game then ends by that signal.
+  hangup saves the week too, and the game then ends by that signal. If the terminal stays stalled,
+  the save is still made at once, but the game takes about ten seconds more to end.
 - If the file is removed or replaced during play, the next save puts the week back there, unless
   another game has that file open. A file that's named by a link is saved where the link leads.

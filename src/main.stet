@@ -7,6 +7,7 @@ import screen_io { ScreenIo }
 import terminal
 import extra/term_ui as ui
 import ./app { App }
+import ./link
 import ./view
 import ./week_file
 
@@ -21,21 +22,48 @@ Options is cli.Cli { seed as "--seed N", week as "--week FILE" }
 // How long the program has to finish after a signal such as SIGTERM.
 const time_to_stop = 5s
 
-// Takes over the terminal, runs the view until it ends, and then puts the terminal back.
-fn run_on_screen(edit app: App, week_path: Path?) -> ui.Ending {
-  (ending, received) = terminal.full_screen(time_to_stop, screen => with ScreenIo = screen.io() {
-    palette = terminal.palette(:output)
-    options = ui.Options { uses_mouse: false, uses_alt: false, palette }
-    ui.run(edit app, options, (edit draft, edit provider) => with ui.View = edit provider {
-      before = draft
-      view.show(edit draft, palette)
-      if week_path is some(path) and draft.needs_saving(before) { save_in_play(edit draft, path) }
-    })
+// Takes over the terminal, runs the view until it ends, saves any week, and puts the terminal back.
+fn run_on_screen(edit app: App, week_path: Path?) -> u8 {
+  var status: u8 = 0
+  (_, received) = terminal.full_screen(time_to_stop, screen => {
+    status = exit_status(run_view(edit app, week_path, screen))
+
+    // This comes before anything that a stalled terminal could block.
+    if week_path is some(path) {
+      as_cleanup(() => week_file.save(path, app)) catch e {
+        status = io.report(1, "indigo: can't save the week: {e}")
+      }
+    }
+
+    link.flush()
   })
 
   // If a signal stopped the program, it exits by that signal once main has returned.
   if received is some(signal) { Signals.exit_with_signal(signal) }
-  ending
+  status
+}
+
+fn run_view(edit app: App, week_path: Path?, screen: terminal.Screen) -> ui.Ending {
+  palette = terminal.palette(:output)
+  options = ui.Options { uses_mouse: false, uses_alt: false, palette }
+  with ScreenIo = screen.io(), ScreenIo = link.Link { screen } {
+    ui.run(edit app, options, (edit draft, edit provider) => with ui.View = edit provider {
+      before = draft
+      view.show(edit draft, palette)
+      if week_path is some(path) {
+        if draft.needs_saving(before) { save_in_play(edit draft, path) }
+        save_before_suspending(edit draft, path)
+      }
+    })
+  }
+}
+
+// Ctrl-Z gives the terminal back, and a stall can block the game there until it's killed.
+fn save_before_suspending(edit app: App, path: Path) {
+  ui.intercept_keys(event => {
+    if event is :key(:char('z'), :ctrl) { save_in_play(edit app, path) }
+    false
+  })
 }
 
 fn save_in_play(edit app: App, path: Path) {
@@ -62,15 +90,7 @@ pub fn main() -> u8 {
     return io.report(1, "indigo: can't open the week: {e}")
   }
 
-  status = exit_status(run_on_screen(edit app, week_path)) catch e {
-    io.report(1, "indigo: can't use the terminal: {e}")
-  }
-
-  if week_path is some(path) {
-    week_file.save(path, app) catch e { return io.report(1, "indigo: can't save the week: {e}") }
-  }
-
-  status
+  run_on_screen(edit app, week_path) catch e { io.report(1, "indigo: can't use the terminal: {e}") }
 }
 
 table exit_status(ending: ui.Ending) -> u8 {
