@@ -11,6 +11,8 @@ type Buffer { room: Size? = none }
 
 shared port Line = Buffer { set_room, fit }
 
+with Line = Buffer {}
+
 fn Buffer.set_room(edit self, room: Size?) { @room = room }
 
 // Returns how many of this many bytes it takes now.
@@ -57,6 +59,12 @@ fn write_until_canceled(data: [u8]) -> Size {
 
 fn main() -> u8 {
   with Stdout = StallingOutput {} { program.main() }
+}
+
+fn on_machine(scene: fn(HostProcess)) {
+  scenarios.run(main, autostart: false, () => {
+    scene(start_command("--week week --seed 7", has_terminal: true))
+  })
 }
 
 // A key that handles a cloth, and then some ticks.
@@ -110,31 +118,28 @@ fn check_signal_saves(
   delay: Ticks,
   is_hangup: Bool,
 ) {
-  with Line = Buffer {} {
-    scenarios.run(main, autostart: false, () => {
-      game = start_command("--week week --seed 7", has_terminal: true)
-      var model = play(game, turns)
-      Line.set_room(room)
-      match meanwhile {
-        :nothing => {}
-        :resize => game.resize(100, 30)
-        :continue_signal => game.signal(:cont)
-        :control_c => game.type_text("\x03")
-        :control_z => game.type_text("\x1a")
-      }
+  on_machine(game => {
+    var model = play(game, turns)
+    Line.set_room(room)
+    match meanwhile {
+      :nothing => {}
+      :resize => game.resize(100, 30)
+      :continue_signal => game.signal(:cont)
+      :control_c => game.type_text("\x03")
+      :control_z => game.type_text("\x1a")
+    }
 
-      wait(100ms * delay + 1ms)
-      game.signal(if is_hangup { :hup } else { :term })
-      expect game.wait_for_exit(15s) is not none
+    wait(100ms * delay + 1ms)
+    game.signal(if is_hangup { :hup } else { :term })
+    expect game.wait_for_exit(15s) is not none
 
-      // The afternoon may have run on until the signal.
-      kept = on_disk()
-      ticks_since = kept.day.ticks - model.day.ticks
-      expect 0 <= ticks_since <= delay
-      for _ in 0..ticks_since { model.tick() }
-      expect kept == model.to_saved()
-    })
-  }
+    // The afternoon may have run on until the signal.
+    kept = on_disk()
+    ticks_since = kept.day.ticks - model.day.ticks
+    expect 0 <= ticks_since <= delay
+    for _ in 0..ticks_since { model.tick() }
+    expect kept == model.to_saved()
+  })
 }
 
 test "after any play, a signal saves the week as it stands, wherever the terminal has stalled" (
@@ -150,4 +155,53 @@ test "after any play, a signal saves the week as it stands, wherever the termina
 
 test "a signal saves the week, whatever else has happened during the stall" with scenarios {
   check_signal_saves([(1, 1)], each(0, 10, 40), each(Meanwhile.all), each(0, 10), is_hangup: false)
+}
+
+// In each spell, the terminal takes some bytes and then none for some ticks, as a slow link does.
+type Spells = List<(u16, u8)> where it.size <= 4
+type Keys = List<KeyIndex> where it.size <= 4
+
+test "on any link, keys are obeyed in order, and within two seconds of the afternoon" (
+  turns: Turns,
+  room: u16,
+  delay: Ticks,
+  keys: Keys,
+  spells: Spells,
+) with scenarios {
+  set_time_limit(120s)
+  on_machine(game => {
+    var model = play(game, turns)
+    Line.set_room(room)
+    wait(100ms * delay)
+    game.type_text(keys.map(index => Text(handling_keys[index..index + 1])).join("") + "p")
+    for (taken, ticks) in spells {
+      wait(100ms * ticks)
+      Line.set_room(taken)
+    }
+
+    Line.set_room(none)
+    wait(1s)
+    kept = on_disk()
+    ticks_since = kept.day.ticks - model.day.ticks
+    expect 0 <= ticks_since <= delay + 20
+    for _ in 0..ticks_since { model.tick() }
+    for index in keys { model.handle(handling_commands[index]) }
+    expect kept == model.to_saved()
+  })
+}
+
+test "the afternoon waits out a stall, goes on by itself, and never makes up the time"
+    with scenarios {
+  on_machine(game => {
+    _ = play(game, [(1, 10)])
+    Line.set_room(each(0, 40))
+    wait(20s)
+    Line.set_room(none)
+    wait(3s)
+    game.type_text("p")
+    wait(1s)
+
+    // The first beat of the stall is the one whose frame can't be sent.
+    expect on_disk().day.ticks == 10 + 1 + 30
+  })
 }
