@@ -27,6 +27,7 @@
 18. A move that's taken back leaves the cloth hanging exactly as it did before that move.
 19. `z` never changes the other cloth, the purse or the clock.
 20. SIGTERM or a hangup saves the week, even while the terminal is stalled.
+21. A stall never runs the afternoon more than two seconds past a key. Lost time is never made up.
 
 ## Other rules
 - The pit has room for eight strips, from both cloths together.
@@ -53,7 +54,10 @@
 - At sunset, the cloths on the ropes go to their customers as they are. One that's green is shown
   and paid by its finished shades alone.
 - The afternoon waits on the instructions, while a customer looks at a cloth, and while the terminal
-  is too small. It runs while the player chooses a crease or reads a hint, advice or a question.
+  is too small or stalled. It runs while the player chooses a crease or reads a hint, advice or a
+  question.
+- A stall is noticed at the first frame that the terminal doesn't take, and keys are obeyed until
+  then. Keys that are still waiting when a signal ends the game are dropped.
 - After a pause in front of a customer, their cloth is unfolded again.
 - At the pit or before a customer, `q` pauses and a second `q` quits. On the instructions, while
   paused, in the evening or on the ledger, one `q` quits. Ctrl-C ends the game at once.

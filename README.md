@@ -13,6 +13,10 @@ It needs a terminal of 80 by 24, and looks best in true color. Every shade also 
 can be played with no color at all. In a smaller terminal the afternoon waits, and `q` works as
 usual.
 
+If the terminal stops taking output, as over a bad ssh link, the afternoon waits until it recovers.
+Keys that you pressed meanwhile, even Ctrl-C, are then obeyed in order. The lost time is never made
+up. SIGTERM or a hangup still saves a week and ends the game.
+
 ## How to play
 A strip turns green after 3 seconds in the dye, and one shade bluer after 5 seconds in the air. Dip
 it again to go darker. Left in for 15 seconds it takes up two shades, which is slower than two dips.

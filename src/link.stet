@@ -7,16 +7,26 @@ import screen_io { ScreenIo }
 import system { Stdout }
 import terminal { Screen }
 
-type Unsent { output: List<u8> = [] }
+type Unsent { output: List<u8> = [], is_sending: Bool = false }
 
-pub shared port Backlog = Unsent { add, contents, remove_first }
+pub shared port Backlog = Unsent { add, start_sending, end_sending, is_stalled }
 default Backlog = Unsent {}
 
 fn Unsent.add(edit self, output: [u8]) { @output.extend(output) }
 
-fn Unsent.contents(self) -> List<u8> { @output }
+fn Unsent.start_sending(edit self) -> List<u8> {
+  @is_sending = true
+  @output
+}
 
-fn Unsent.remove_first(edit self, count: Int) { @output.remove_range(0, count) }
+fn Unsent.end_sending(edit self, sent: Int) {
+  @is_sending = false
+  @output.remove_range(0, sent)
+}
+
+// Other tasks can only find a frame being sent if the terminal is keeping it waiting. The library
+// reads no keys until that's over, though it goes on running the view's timers.
+fn Unsent.is_stalled(self) -> Bool { @is_sending }
 
 // It wraps the screen's own provider. Call `flush` before leaving the screen.
 pub data Link { screen: Screen }
@@ -27,8 +37,8 @@ pub Link is ScreenIo {
   // Whatever isn't sent now goes with the next frame, or the next flush.
   fn draw(self, text: Str) -> ScreenIo.draw {
     Backlog.add(text)
-    output = Backlog.contents()
-    Backlog.remove_first(match Stdout.write_unbuffered(output, 0) {
+    output = Backlog.start_sending()
+    Backlog.end_sending(match Stdout.write_unbuffered(output, 0) {
       :done => output.size
       :torn(sent) => sent
       :failed(_) | :timed_out | :canceled | :malformed => 0
@@ -68,8 +78,8 @@ Deferred is Stdout {
 
 // Blocks every task until the terminal has taken the backlog.
 pub fn flush() {
-  output = Backlog.contents()
+  output = Backlog.start_sending()
   Stdout.write(output)
   _ = Stdout.flush()
-  Backlog.remove_first(output.size)
+  Backlog.end_sending(output.size)
 }

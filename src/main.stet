@@ -49,7 +49,7 @@ fn run_view(edit app: App, week_path: Path?, screen: terminal.Screen) -> ui.Endi
   with ScreenIo = screen.io(), ScreenIo = link.Link { screen } {
     ui.run(edit app, options, (edit draft, edit provider) => with ui.View = edit provider {
       before = draft
-      view.show(edit draft, palette)
+      view.show(edit draft, palette, is_stalled: link.Backlog.is_stalled())
       if week_path is some(path) {
         if draft.needs_saving(before) { save_in_play(edit draft, path) }
         save_before_suspending(edit draft, path)

@@ -9,7 +9,9 @@ import ./view { show }
 pub data Player { state: App, session: ui.Session, palette: ColorSupport = :true_color }
 
 pub fn Player.frame(edit self) -> Frame {
-  @session.render((edit provider) => with ui.View = edit provider { show(edit @state, @palette) })
+  @session.render((edit provider) => with ui.View = edit provider {
+    show(edit @state, @palette, is_stalled: false)
+  })
 }
 
 pub fn Player.screen(edit self) -> Text { @frame().text() }

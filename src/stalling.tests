@@ -193,7 +193,7 @@ test "on any link, keys are obeyed in order, and within two seconds of the after
 test "the afternoon waits out a stall, goes on by itself, and never makes up the time"
     with scenarios {
   on_machine(game => {
-    _ = play(game, [(1, 10)])
+    _ = play(game, [(1, 11)])
     Line.set_room(each(0, 40))
     wait(20s)
     Line.set_room(none)
@@ -201,7 +201,7 @@ test "the afternoon waits out a stall, goes on by itself, and never makes up the
     game.type_text("p")
     wait(1s)
 
-    // The first beat of the stall is the one whose frame can't be sent.
-    expect on_disk().day.ticks == 10 + 1 + 30
+    // The twelfth tick moves the card's gauge, so its frame is the one that's kept waiting.
+    expect on_disk().day.ticks == 12 + 30
   })
 }

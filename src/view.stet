@@ -22,11 +22,17 @@ import ./week { Week }
 const save_failure = "Couldn't save the week."
 
 // This runs again after every key or timer, so the state changes only inside a handler.
-pub fn show(edit state: App, palette: ColorSupport) {
-  ui.with_size((columns, rows) => show_at_size(edit state, columns, rows, palette))
+pub fn show(edit state: App, palette: ColorSupport, is_stalled: Bool) {
+  ui.with_size((columns, rows) => show_at_size(edit state, columns, rows, palette, is_stalled))
 }
 
-fn show_at_size(edit state: App, columns: Size, rows: Size, palette: ColorSupport) {
+fn show_at_size(
+  edit state: App,
+  columns: Size,
+  rows: Size,
+  palette: ColorSupport,
+  is_stalled: Bool,
+) {
   // The afternoon waits while the player can't see it. Otherwise it gets one tick for each beat.
   claim if columns < 80 or rows < 24 {
     state.day == old state.day and App.tick never called
@@ -35,7 +41,7 @@ fn show_at_size(edit state: App, columns: Size, rows: Size, palette: ColorSuppor
   }
 
   claim before ui.every(_, period) { period == 100ms }
-  claim App.tick.calls.size == if ui.every returned true { 1 } else { 0 }
+  claim App.tick.calls.size == if ui.every returned true and not is_stalled { 1 } else { 0 }
 
   // Only a key or a beat changes the game, and each key gives its own command, once.
   claim if App.handle never called and App.tick never called { state == old state }
@@ -68,7 +74,8 @@ fn show_at_size(edit state: App, columns: Size, rows: Size, palette: ColorSuppor
     return ui.text("{notice}\n{how_to_quit(state.mode)}{trouble}")
   }
 
-  if ui.every("tick", tick_time) { state.tick() }
+  // Keys wait during a stall, so the afternoon does too. The timer has to live on to restart it.
+  if ui.every("tick", tick_time) and not is_stalled { state.tick() }
   ui.canvas((edit frame) => {
     for row in 0..rows { paint.fill(edit frame, 0, row, columns, paint.night) }
     frame.put_frame((columns - stage_columns) / 2, (rows - stage_rows) / 2, stage(state, palette))
