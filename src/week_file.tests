@@ -288,3 +288,83 @@ test "without --week, nothing is saved" with scenarios {
     expect game.wait_for_exit(1s) == 0 and all_files().is_empty()
   })
 }
+
+fn move_file(from: Path, to: Path) {
+  main_host().run_function(() => io.rename(from, to) catch _ { panic("it wasn't moved") })
+}
+
+// The file keeps its identity, and so any lock on it.
+fn write_in_place(path: Path, contents: [u8]) {
+  main_host().run_function(() => {
+    {
+      file = io.open_to_write(path)
+      file.resize(0)
+      file.add(contents)
+    } catch _ {
+      panic("it wasn't written")
+    }
+  })
+}
+
+fn week_9() -> List<u8> {
+  saved.encode(App.new_week(9).to_saved() else panic("it isn't a week"))
+}
+
+fn expect_quit_as_changed(game: HostProcess) {
+  game.type_text("q")
+  expect game.wait_for_exit(1s) == 1 and game.terminal_output().contains("the file was changed")
+}
+
+test "another week or a text that takes the week's place is left untouched" with scenarios {
+  on_machine(() => {
+    game = start_at_pit()
+    contents = each(week_9(), copy "my notes".bytes)
+    if each(true, false) {
+      write_file("other", contents)
+      move_file("other", "week")
+    } else {
+      write_in_place("week", contents)
+    }
+
+    press(game, "q", "Couldn't save the week.")
+    expect_quit_as_changed(game)
+    expect read_file_bytes("week") == contents and all_files().keys() == ["week"]
+  })
+}
+
+fn copy_week_aside() {
+  write_file("aside", read_file_bytes("week") else panic("it wasn't saved"))
+}
+
+test "an older copy of the week is left untouched, and the week is put back once that's moved"
+    with scenarios {
+  on_machine(() => {
+    game = start_at_pit()
+    copy_week_aside()
+    older = read_file_bytes("aside")
+    press(game, "h", "purse 16")
+    move_file("aside", "week")
+    press(game, "p", "Couldn't save the week.")
+    expect read_file_bytes("week") == older
+
+    move_file("week", "aside")
+    press(game, "\rp", "The sun waits")
+    expect not screen_of(game).contains("Couldn't save")
+    game.type_text("q")
+    expect game.wait_for_exit(1s) == 0 and screen_of(start_at_pit()).contains("purse 16")
+  })
+}
+
+test "a copy of just what was saved last is replaced as usual" with scenarios {
+  on_machine(() => {
+    game = start_at_pit()
+    press(game, "h", "purse 16")
+    copy_week_aside()
+    move_file("aside", "week")
+    press(game, "4p", "The sun waits")
+    expect not screen_of(game).contains("Couldn't save") and on_disk()?.day.strips_in_dye() == 4
+    expect_refused("--week week", "open in another game")
+    game.type_text("q")
+    expect game.wait_for_exit(1s) == 0
+  })
+}
