@@ -332,15 +332,13 @@ test "another week or a text that takes the week's place is left untouched" with
   })
 }
 
-fn copy_week_aside() {
-  write_file("aside", read_file_bytes("week") else panic("it wasn't saved"))
-}
+fn week_bytes() -> List<u8> { read_file_bytes("week") else panic("there's no file") }
 
 test "an older copy of the week is left untouched, and the week is put back once that's moved"
     with scenarios {
   on_machine(() => {
     game = start_at_pit()
-    copy_week_aside()
+    write_file("aside", week_bytes())
     older = read_file_bytes("aside")
     press(game, "h", "purse 16")
     move_file("aside", "week")
@@ -359,12 +357,86 @@ test "a copy of just what was saved last is replaced as usual" with scenarios {
   on_machine(() => {
     game = start_at_pit()
     press(game, "h", "purse 16")
-    copy_week_aside()
+    write_file("aside", week_bytes())
     move_file("aside", "week")
     press(game, "4p", "The sun waits")
     expect not screen_of(game).contains("Couldn't save") and on_disk()?.day.strips_in_dye() == 4
     expect_refused("--week week", "open in another game")
     game.type_text("q")
     expect game.wait_for_exit(1s) == 0
+  })
+}
+
+test "a file that arrives while a slow disk is writing the save is left untouched" with scenarios {
+  on_machine(() => {
+    game = start_at_pit()
+    set_disk_fault(:slow(2s))
+    game.type_text("p")
+    wait(1s)
+    write_file("week", "my notes")
+    wait(10s)
+    expect screen_of(game).contains("Couldn't save") and read_file_bytes("week") == "my notes".bytes
+  })
+}
+
+// What may happen to a week's file during play. Each change is followed by a save.
+type Changes = List<Change> where it.size <= 8
+type Change = nothing | reopen | remove | move_in(Contents) | write_in(Contents)
+
+type Contents =
+  | anything(List<u8>)
+  | other_week
+  | earlier_save(how_long_ago: u8)
+  | last_save_with_one_bit_flipped(at: u16)
+  | last_save_and_more(u8)
+
+fn Contents.to_bytes(self, saves: [List<u8>]) -> List<u8> {
+  var last = copy saves[saves.size - 1]
+  match self {
+    :anything(contents) => return contents
+    :other_week => return week_9()
+    :earlier_save(how_long_ago) => return saves[saves.size - 1 - Int(how_long_ago) % saves.size]
+    :last_save_with_one_bit_flipped(at) => last[Int(at) % last.size] ^= 1
+    :last_save_and_more(byte) => last.push(byte)
+  }
+
+  last
+}
+
+test "whatever is done to the file, a save replaces just what this game read or saved last" (
+  changes: Changes,
+) with scenarios {
+  set_time_limit(120s)
+  on_machine(() => {
+    var game = start_at_pit(), saves: List<List<u8>> = [week_bytes()], has_failed = false
+    for change in changes {
+      match change {
+        :nothing => {}
+        :reopen => if not has_failed {
+          kill_game(game)
+          game = start_at_pit()
+        }
+        :remove => main_host().run_function(() => io.remove("week") catch _ { panic("it stayed") })
+        :move_in(contents) => {
+          write_file("other", contents.to_bytes(saves))
+          move_file("other", "week")
+        }
+        :write_in(contents) => write_in_place("week", contents.to_bytes(saves))
+      }
+
+      // The clock moves on, so no two saves are alike.
+      found = read_file_bytes("week")
+      wait(200ms)
+      press(game, "p", "The sun waits")
+      has_failed = found is not none and found != saves.last()
+      expect screen_of(game).contains("Couldn't save") == has_failed
+      expect (read_file_bytes("week") == found) == has_failed
+      if not has_failed { saves.push(week_bytes()) }
+      press(game, "\r", "strips in the dye")
+    }
+
+    game.type_text("qq")
+    expect game.wait_for_exit(1s) == if has_failed { 1 } else { 0 }
+    expect game.terminal_output().contains("the file was changed") == has_failed
   })
 }
