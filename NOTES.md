@@ -28,6 +28,7 @@
 19. `z` never changes the other cloth, the purse or the clock.
 20. SIGTERM or a hangup saves the week, even while the terminal is stalled.
 21. A stall never runs the afternoon more than two seconds past a key. Lost time is never made up.
+22. A save leaves alone a file that something else put in the week's place.
 
 ## Other rules
 - The pit has room for eight strips, from both cloths together.
@@ -106,5 +107,6 @@
 - If the save on quitting fails, the status is 1, even after Ctrl-C. A signal such as SIGTERM or a
   hangup saves the week too, and the game then ends by that signal. If the terminal stays stalled,
   the save is still made at once, but the game takes about ten seconds more to end.
-- If the file is removed or replaced during play, the next save puts the week back there, unless
-  another game has that file open. A file that's named by a link is saved where the link leads.
+- If the file is removed during play, the next save puts the week back there. It also replaces an
+  exact copy of the last save, unless another game has that open. A file that's named by a link is
+  saved where the link leads.

@@ -63,6 +63,11 @@ The week is saved at each sale, purchase, pause, new day and exit. A file that's
 another `--seed` or is open in another game is refused and left alone. If a save fails, play goes on,
 and the screen says so until one succeeds.
 
+A save replaces only a file that holds just what this game read or saved last. Anything else, even
+an older copy of the week, is left alone. The save then fails, and quitting gives status 1. Move that
+file away, and the next save puts your week back. The game looks at the file just before it replaces
+it, so a change in the instant between the two can't be noticed, and is lost.
+
 ## What's proved
 These rules name each command by its key. That the key gives that command is proved for Enter, `y`,
 `h`, `x` and `q`, and only tested for `z` and the rest. Time passes in ticks of a tenth of a second.

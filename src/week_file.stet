@@ -9,7 +9,7 @@ import system { Overwrite, Stat }
 import ./app { App }
 import ./saved
 
-pub type Problem = not_a_week | in_use | other_seed(u32)
+pub type Problem = not_a_week | in_use | other_seed(u32) | changed
 
 pub Problem is Shown {
   fn text(self) -> LogLine {
@@ -17,6 +17,7 @@ pub Problem is Shown {
       :not_a_week => "the file isn't a whole saved week"
       :in_use => "the file is open in another game"
       :other_seed(seed) => "the file holds week {seed}, and --seed differs"
+      :changed => "the file was changed by something else, so it's been left as it is"
     }
   }
 }
@@ -26,19 +27,27 @@ const max_bytes = 1 << 20
 
 type Locked { file: io.File, stat: Stat }
 
-// It keeps the locks from both before and after the latest save, since one that fails may leave
-// either file in place.
-type HeldLocks { held: List<Locked> = [] }
+// The file that this game read or saved last, and what it held then. After a save that may or may
+// not have taken its place, there's one of each.
+type OwnFiles { locks: List<Locked> = [], versions: List<List<u8>> = [] }
 
 // The view saves from a task of its own.
-pub shared port Locks = HeldLocks { add, has, keep_only }
-default Locks = HeldLocks {}
+pub shared port Own = OwnFiles { add, has_lock, has_version, keep_only }
+default Own = OwnFiles {}
 
-fn HeldLocks.add(edit self, take locked: Locked) { @held.push(locked) }
+fn OwnFiles.add(edit self, take locked: Locked, contents: [u8]) {
+  @locks.push(locked)
+  @versions.push(contents)
+}
 
-fn HeldLocks.has(self, stat: Stat) -> Bool { @held.any(each => each.stat.is_same_file(stat)) }
+fn OwnFiles.has_lock(self, stat: Stat) -> Bool { @locks.any(each => each.stat.is_same_file(stat)) }
 
-fn HeldLocks.keep_only(edit self, stat: Stat) { @held.retain(each => each.stat.is_same_file(stat)) }
+fn OwnFiles.has_version(self, contents: [u8]) -> Bool { @versions.any(each => each == contents) }
+
+fn OwnFiles.keep_only(edit self, stat: Stat, contents: [u8]) {
+  @locks.retain(each => each.stat.is_same_file(stat))
+  @versions.retain(each => each == contents)
+}
 
 // Returns the week that's in the file, or none if there's no such file.
 pub fn open(path: Path, seed: u32?) -> App? {
@@ -50,7 +59,7 @@ pub fn open(path: Path, seed: u32?) -> App? {
   kept = saved.decode(contents) else fail Problem.not_a_week
   state = App.reopened(kept) else fail Problem.not_a_week
   if seed is some(wanted) and wanted != kept.seed { fail Problem.other_seed(kept.seed) }
-  Locks.add(locked)
+  Own.add(locked, contents)
   state
 }
 
@@ -58,13 +67,25 @@ pub fn open(path: Path, seed: u32?) -> App? {
 pub fn create(path: Path, state: App) { write(path, state, :nothing) }
 
 pub fn save(path: Path, state: App) {
-  if io.stat(path) is some(present) {
-    // If this game's file was moved or removed, another game may have one there now.
-    if Locks.has(present) { Locks.keep_only(present) } else { Locks.add(lock(path)) }
-    write(path, state, :writable)
-  } else {
-    create(path, state)
+  overwrite: Overwrite = if hold_own_file(path) { :writable } else { :nothing }
+  write(path, state, overwrite) catch io.Error { reason: :exists, .. } { fail Problem.changed }
+}
+
+// Returns whether there's a file, which is then locked. Fails if it holds anything but what this
+// game read or saved last. Its size, time and identity can't tell that.
+fn hold_own_file(path: Path) -> Bool {
+  present = io.stat(path) else return false
+  if present.kind is not :file { fail Problem.changed }
+  contents = io.read(path, max_bytes) catch io.Error { reason: :too_large | :changed, .. } {
+    fail Problem.changed
   }
+
+  if not Own.has_version(contents) { fail Problem.changed }
+
+  // It may be a copy, and another game may have that open.
+  if not Own.has_lock(present) { Own.add(lock(path), contents) }
+  Own.keep_only(present, contents)
+  true
 }
 
 fn lock(path: Path) -> Locked {
@@ -84,6 +105,8 @@ fn lock(path: Path) -> Locked {
 }
 
 fn write(path: Path, state: App, overwrite: Overwrite) {
+  claim before Disk.publish(_, _, _) { overwrite is :nothing or hold_own_file returned _ }
+
   contents = saved.encode(state.to_saved() else panic("only a week is saved"))
 
   // If the player named a link, it stays one.
@@ -94,16 +117,22 @@ fn write(path: Path, state: App, overwrite: Overwrite) {
       :failed(reason) => fail io.error(path, reason)
     }
 
-    stat = fill(draft, contents) catch e {
+    stat = {
+      filled = fill(draft, contents)
+
+      // The disk may have taken a while, so look again at the last moment.
+      if overwrite is not :nothing { _ = hold_own_file(path) }
+      filled
+    } catch e {
       _ = Disk.unlink(draft.handle)
       fail e
     }
 
     outcome = Disk.publish(draft.handle, even_if_canceled: true, stays_open: true)
     if outcome is not :done { _ = Disk.unlink(draft.handle) }
-    Locks.add(Locked { file: draft, stat })
+    Own.add(Locked { file: draft, stat }, contents)
     match outcome {
-      :done => {}
+      :done => Own.keep_only(stat, contents)
       :failed(reason) => fail io.error(path, reason)
       else => fail io.error(path, :busy)
     }
