@@ -8,6 +8,8 @@ import ./orders { Order }
 import ./playing { Player }
 import ./saved
 
+const no_way = "No dips can make this cloth exact, if each is aired before the next."
+
 // In week 7, the left rope has Jummai's "First rain", and the right has Sani's "Morning sky".
 fn Player.in_week(seed: u32 = 7) -> Player {
   var player = Player { state: App.new_week(seed), session: ui.Session.new((80, 24)) }
@@ -140,12 +142,29 @@ test "h says for nothing that a cloth needs no more dips, for as long as that's 
   expect player.message() == ""
 }
 
+test "the advice gives up on two dips at 2 only if each dip is aired, and one airing saves them" {
+  var player = Player.in_week()
+  (keys_before, keys_after, purse) = each(("", "h", 20), ("h", "", 16))
+  player.press(keys_before)
+  player.dip(2)
+  player.dip(2)
+  player.press(keys_after)
+  expect player.message() == no_way and player.purse() == purse
+  player.press("f41")
+  player.skip(3s)
+  player.press("uf3")
+  player.dip(1)
+  expect player.state.day.left?.cloth.bands() == [0, 0, 0, 1, 1, 1, 2, 2]
+  player.press("\r\r")
+  expect player.sees("Jummai pays 20 of 20 cowries.")
+}
+
 test "a cloth that more soaking saves isn't still called spoiled, and its way isn't given away" {
   var player = Player.in_week()
   player.press("4")
   player.skip(3s)
   player.press("5h")
-  expect player.message() == "No dips can make this cloth exact."
+  expect player.message() == no_way
   player.skip(3s)
   expect player.message() == "" and player.purse() == 20
 }
@@ -263,7 +282,7 @@ test "a spoiled cloth is replaced for 10, until the purse is too low" {
   var player = Player.in_week()
   player.dip(4)
   player.press("h")
-  expect player.message() == "No dips can make this cloth exact." and player.purse() == 20
+  expect player.message() == no_way and player.purse() == 20
   expect player.sees("x fresh cloth for 10")
   player.press(each("x", "X"))
   expect player.sees("pay 10 cowries for a fresh one?") and player.purse() == 20
