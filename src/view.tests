@@ -616,6 +616,35 @@ test "every bundle that can be folded is drawn whole, at every depth and crease"
   }
 }
 
+// Each is a fold, if the cloth allows it, a soaking, and whether that's aired before the next.
+type Soakings = List<(Depth, Depth, Bool)> where it.size <= 4
+
+fn hung_for(piece: Cloth, depth: Depth, ticks: Int) -> Cloth {
+  var hung = piece.after_move(:hang(min(depth, piece.folding.height))) else panic("it was refused")
+  for _ in 0..ticks { hung = hung.after_tick() }
+  hung
+}
+
+test "the advice never denies a way that the player then takes" (soakings: Soakings) {
+  var piece = Cloth.new(), stages = List<Cloth>()
+  for (flap, depth, is_aired) in soakings {
+    stages.push(piece)
+    flat = piece.after_move(:unfold) else panic("it was refused")
+    piece = hung_for(flat.after_move(:fold(flap)) else flat, depth, 30)
+    if is_aired { piece = hung_for(piece, 0, 50) }
+  }
+
+  // The customer wants just what came of them, so it was within reach at every stage.
+  wanted: dips.Wanted = hung_for(piece, 0, 50).bands()
+  for i, stage_cloth in stages {
+    words = word_advice(advise(stage_cloth, wanted), stage_cloth)
+    if words.starts_with("No dips") {
+      expect words.ends_with("if each is aired before the next.")
+      expect stages[i..].any(later => later.is_green())
+    }
+  }
+}
+
 test "the longest advice fits on the screen" {
   set_time_limit(120s)
   var piece = Cloth.new().after_move(:hang(8)) else panic("it wasn't lowered")
