@@ -96,8 +96,9 @@
   nothing. Of all the dips that begin a shortest way, it gives one that takes the fewest moves. It
   doesn't look at the room that the other cloth takes.
 - Each order's advice is shown or hidden by itself. Once it's paid for, `h` only does that.
-- Before then, if the cloth needs no more dips or can't be made exact, `h` says which and buys
-  nothing, even with an empty purse. That stays until the next command, or until it's no longer so.
+- Before then, if the cloth needs no more dips, or can't be made exact by dips that are each aired,
+  `h` says which and buys nothing, even with an empty purse. That stays until the next command, or
+  until it's no longer so.
 - `x` and then `y` buys a fresh cloth for 10. A cloth with no blue or green is refused, even if it
   has begun to soak. Any other command withdraws the question, and then does what it usually does.
 - The week is saved when it begins, at each sale, purchase, pause, new day and exit, at Ctrl-Z,

@@ -54,9 +54,9 @@ Your purse starts at 20, gains every payment and carries over. End the week with
 journeyman, or 3000 for a pit of your own. The orders are worth 3600 in all.
 
 - `h` buys advice on the held order, once, for a fifth of its price. It follows the cloth as it
-  stands, with the fewest dips left and the next one. If the cloth needs no more dips, or none can
-  make it exact, `h` says so for nothing. It assumes that you air each dip before the next, so it may
-  give up on a cloth that two soakings with one airing could save.
+  stands, with the fewest dips left and the next one. It assumes that you air each dip before the
+  next. If the cloth needs no more dips, or no such dips can make it exact, `h` says so for nothing.
+  Two soakings with one airing may still save it.
 - `x` and then `y` throws the held cloth away, and hangs a fresh one for 10.
 
 The week is saved at each sale, purchase, pause, new day and exit. A file that's damaged, holds
@@ -116,7 +116,8 @@ These rules name each command by its key. That the key gives that command is pro
 - Only `y`, straight after `x`, buys a fresh cloth, for 10, and never in place of a white one. The
   order, its advice and the other cloth stay as they were.
 - The advised moves and dip can be made once the pit has room, and take one off the count of dips
-  left. That the count is right is only tested, as is the answer that no dips can make a cloth exact.
+  left. That the count is right is only tested, as is the answer that no dips can make a cloth exact,
+  if each is aired before the next.
 - A saved week reads back with the same number, day, clock, cloths, last moves, held rope, purse,
   advice and waiting customer. Getting it to the disk and back is only tested.
 - Without a week, nothing is bought.

@@ -9,7 +9,7 @@ pub data Dip { left: u8, route: Route, depth: Depth }
 
 pub type Advice = finished | spoiled | next(Dip)
 
-// Returns none if no dips can make the cloth exact.
+// Returns none if no dips can make the cloth exact, if each is aired before the next.
 pub fn dips_left(piece: Cloth, wanted: Wanted) -> u8? {
   dips.fewest(piece.bands_when_aired(), wanted)
 }

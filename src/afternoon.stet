@@ -27,7 +27,7 @@ pub data Sale { order: Order, dyed: Bands }
 
 pub fn Sale.payment(self) -> Int { @order.payment(@dyed) }
 
-// Returns none if no dips can make the cloth exact.
+// Returns none if no dips can make the cloth exact, if each is aired before the next.
 pub fn Job.dips_left(self) -> u8? { dips_left(@cloth, @order.design.bands()) }
 
 pub type Purchase = advice(Order) | fresh_cloth

@@ -55,7 +55,7 @@ fn refolded(folds: Folding, move: Move) -> Folding? {
   }
 }
 
-// Returns none if no dips can make the cloth exact.
+// Returns none if no dips can make the cloth exact, if each is aired before the next.
 pub fn fewest(dyed: Bands, wanted: Wanted) -> u8? {
   claim if result is not none {
     every i in 0..strip_count { dyed[i] <= wanted[i] }

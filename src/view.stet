@@ -286,7 +286,7 @@ fn explain(refusal: Refusal) -> Text {
     :still_green => "This cloth is still green. Let it air until it's blue."
     :too_dear(cost) => "That costs {cost} cowries, and you can't afford it."
     :needs_no_dips => "This cloth needs no more dips."
-    :spoiled => "No dips can make this cloth exact."
+    :spoiled => "No dips can make this cloth exact, if each is aired before the next."
     :still_white => "This cloth is still white, so you don't need a fresh one."
   }
 }
