@@ -59,13 +59,14 @@ pub type App {
   claim if @day.is_sunset() {
     @mode is :unfolding(_, _) | :reading(some(_)) | :evening | :ledger
   }
-  // The clock runs during a question, but the price that it quotes can't go stale.
+  // The clock runs during a question, but what it offers can always be had, at the price it quotes.
   claim if @mode is :asking(sale) {
     @day.job(@side) is some(job)
       and is_sale_of(sale, job.order, job.cloth)
       and sale.dyed != job.order.design.bands()
-      and not is_airing(job.cloth)
+      and not job.cloth.is_green()
   }
+  claim if @mode is :discarding { @can_buy_cloth() }
   // The crease that's offered can always be folded.
   claim if @mode is :creasing(flap) {
     @day.job(@side) is some(job) and 0 < flap < job.cloth.folding.height
@@ -73,7 +74,6 @@ pub type App {
   claim if @mode is :unfolding(sale, _) | :reading(some(sale)) { @day.sales.last() == sale }
   claim if @mode is :evening | :ledger { @day.left is none and @day.right is none }
   claim if @mode is :evening | :ledger { @day.is_sunset() or @day.pile.is_empty() }
-  claim if @mode is :discarding { @week is not none }
   claim if @mode is :ledger { @week?.day_number() == 5 }
   claim if @week is some(this_week) {
     this_week.balance(@day) >= 0 and not @is_hint_shown
@@ -98,12 +98,6 @@ spec fn App.is_refusal_true(self) -> Bool {
     :needs_no_dips => @day.job(@side) is some(job) and job.dips_left() == 0
     :spoiled => @day.job(@side) is some(job) and job.dips_left() is none
     :still_white => @day.job(@side) is some(job) and job.cloth.is_white()
-  }
-}
-
-spec fn is_airing(piece: Cloth) -> Bool {
-  any i in 0..strip_count {
-    piece.strips[i].green > 0 and piece.folding.levels[i] >= piece.depth
   }
 }
 
@@ -391,6 +385,10 @@ pub fn App.handle(edit self, command: Command) {
 
   // So does `x` the one about a fresh cloth.
   claim (@mode is :discarding) == (command is :discard and before.can_buy_cloth())
+
+  // A `y` to either question gets just what was offered.
+  claim if command is :yes and before.mode is :asking(sale) { @mode == :unfolding(sale, 0) }
+  claim if command is :yes and before.mode is :discarding { @has_bought(:fresh_cloth, before) }
 
   // Short of a sale, a command does just what it asks for, with just the held cloth.
   claim if is_daylight
