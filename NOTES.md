@@ -49,7 +49,7 @@
   the right way up.
 - A green cloth can't be handed over before sunset. One that isn't exact needs a `y` as well, which
   is also the way to give up on an order. Any other command but Enter withdraws the question. If the
-  cloth turns green during the question, `y` is refused.
+  held cloth turns green, the question is withdrawn at once, and the usual refusal is shown.
 - When a sale leaves a rope empty, the player takes hold of the other.
 - The reason for a refusal stays until the next command, or until a cloth that was green has aired.
 - At sunset, the cloths on the ropes go to their customers as they are. One that's green is shown

@@ -102,7 +102,8 @@ These rules name each command by its key. That the key gives that command is pro
 **Selling**
 - In daylight, only the held cloth is sold, and never while any strip is green. Enter sells an exact
   one. For any other it asks, and the cloth goes only if the next command is `y`, for the sale that
-  was offered.
+  was offered. If that cloth turns green first, the question is withdrawn, and it's refused as usual.
+- While the question about a sale or a fresh cloth is up, `y` gets just what it offers.
 - A customer gets their own cloth in its original order. No order is lost or sold twice, and in
   daylight none waits in the pile while a rope is empty.
 - A refusal because a cloth is green is withdrawn once that cloth has aired.

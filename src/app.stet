@@ -179,6 +179,10 @@ spec fn is_sale_of(sale: Sale, order: Order, piece: Cloth) -> Bool {
 
 // The afternoon waits while the player reads, or a customer looks at a cloth.
 pub fn App.tick(edit self) {
+  spec has_offer_lapsed = old @mode is :asking(_)
+    and old @day.job(old @side) is some(offered)
+    and offered.cloth.after_tick().is_green()
+
   claim never panics
   claim keeps_orders(@day, old @day) and @day.pile == old @day.pile
   claim @week == old @week and @day.purchases == old @day.purchases
@@ -201,14 +205,21 @@ pub fn App.tick(edit self) {
     }
   }
 
-  // Until sunset, time alone sells nothing, and leaves the player where they were.
+  // Until sunset, time alone sells nothing, and leaves the player where they were, except that it
+  // withdraws the offer of a cloth that has turned green.
   claim if old @is_at_pit() and not @day.is_sunset() {
-    self == App { ..old self, day: @day, refusal: @refusal } and @day.sales == old @day.sales
+    @day.sales == old @day.sales
+      and if has_offer_lapsed {
+        self == App { ..old self, day: @day, mode: :working, refusal: :still_green }
+      } else {
+        self == App { ..old self, day: @day, refusal: @refusal }
+      }
   }
 
   // A refusal stays to be read for as long as it's true.
   claim if old @is_at_pit()
       and not @day.is_sunset()
+      and not has_offer_lapsed
       and App { ..self, refusal: old @refusal }.is_refusal_true() {
     @refusal == old @refusal
   }
@@ -229,7 +240,11 @@ pub fn App.tick(edit self) {
         @refusal = none
       }
 
-      if @day.is_sunset() { @mode = carry_on(edit @day) }
+      if @day.is_sunset() {
+        @mode = carry_on(edit @day)
+      } else if @mode is :asking(_) and @day.job(@side) is some(job) and job.cloth.is_green() {
+        self = App { ..self, mode: :working, refusal: :still_green }
+      }
     }
     :unfolding(sale, ticks) => @mode = :unfolding(sale, min(ticks + 1, ticks_to_unfold))
     :reading(_) | :evening | :ledger => {}

@@ -282,8 +282,9 @@ test "a cloth that turns green during the question isn't sold" {
   var player = Player.at_pit()
   player.press("4\r")
   player.wait(3s)
+  expect player.screen().contains("still green")
   player.press("y")
-  expect player.screen().contains("still green") and player.state.day.sales.is_empty()
+  expect player.state.day.sales.is_empty()
 }
 
 test "Enter offers the held cloth, even when the other is exact" {
