@@ -1,8 +1,7 @@
 # Notes
 
 ## Open questions about the spec
-- What should `z` do if it would lower the cloth into room that the other cloth has since taken? Rule
-  7 comes first, so it's refused as a dip would be, and the move can be taken back once there's room.
+None.
 
 ## Rules that must always hold
 1. A strip gets darker only by its own finished soaking and then its own finished airing.
@@ -72,7 +71,8 @@
 
 ### Taking a move back
 - At the pit, `z` returns the held cloth to the folding, way up and depth that it had before its last
-  move. It's free and takes no time. Away from the pit it does nothing.
+  move. It's free, takes no time, and says nothing when it works. Away from the pit it does nothing.
+- If the other cloth has since taken the room, `z` is refused as a dip would be, and the move is kept.
 - A move is a change of depth, a fold, a reverse or an unfold. The lift when `f` offers a crease is a
   move of its own. A command that's refused, or leaves the cloth hanging as it was, isn't one. Nor is
   reversing a bundle that's one row long and clear of the dye, since no strip changes its place.

@@ -17,6 +17,12 @@ If the terminal stops taking output, as over a bad ssh link, the afternoon waits
 Keys that you pressed meanwhile, even Ctrl-C, are then obeyed in order. The lost time is never made
 up. SIGTERM or a hangup still saves a week and ends the game.
 
+A slow link slows the clock in the same way, so a soaking then takes more than its 3 real seconds.
+True color sends about 90 KB a second during a full dip, and 256 colors about a tenth of that. To
+play in 256 colors:
+
+    COLORTERM= TERM=xterm-256color tmp/main
+
 ## How to play
 A strip turns green after 3 seconds in the dye, and one shade bluer after 5 seconds in the air. Dip
 it again to go darker. Left in for 15 seconds it takes up two shades, which is slower than two dips.
@@ -125,8 +131,8 @@ These rules name each command by its key. That the key gives that command is pro
 
 **Time**
 - The afternoon waits on the instructions, while a customer looks at a cloth, and while the terminal
-  is too small. At the pit it runs for both cloths, one tick for each beat of a 100 ms timer. Commands
-  take no time.
+  is too small or found to be stalled. Noticing a stall is only tested. Otherwise it runs for both
+  cloths, one tick for each beat of a 100 ms timer. Commands take no time.
 - The game can be paused at the pit or in front of a customer, who is still there afterward.
 - The sun sets after five minutes of ticks. No cloth is moved or dyed after that, and those on the
   ropes go to their customers as they are.
@@ -155,6 +161,9 @@ Apart from that choice of color, they say nothing about what's drawn.
 - That a week's later patterns are new and take the dips that they say, and the ledger's figures.
 - When a week is saved, which files are refused, and the lock. These run on a simulated machine, with
   kills, power cuts, a failing disk and several games at once.
+- That a save leaves alone a file that something else has put in the week's place.
+- That a signal saves the week during a stall, and that the afternoon never runs two seconds past a
+  key. These run on a simulated terminal that stalls at any byte, and on a real one.
 - That a week saved before the game had `z` still opens.
 - What the master says after a perfect day, and the words that refuse a `z`.
 - The drawing, including that the screen shows both cloths as they are, the advice on the cards, and
