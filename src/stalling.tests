@@ -158,7 +158,7 @@ test "a signal saves the week, whatever else has happened during the stall" with
 }
 
 // In each spell, the terminal takes some bytes and then none for some ticks, as a slow link does.
-type Spells = List<(u16, u8)> where it.size <= 4
+type Spells = List<(u16, Ticks)> where it.size <= 4
 type Keys = List<KeyIndex> where it.size <= 4
 
 test "on any link, keys are obeyed in order, and within two seconds of the afternoon" (
