@@ -131,8 +131,8 @@ These rules name each command by its key. That the key gives that command is pro
 
 **Time**
 - The afternoon waits on the instructions, while a customer looks at a cloth, and while the terminal
-  is too small or found to be stalled. Noticing a stall is only tested. Otherwise it runs for both
-  cloths, one tick for each beat of a 100 ms timer. Commands take no time.
+  is too small or found to be stalled. Noticing a stall is only tested. At the pit it otherwise runs
+  for both cloths, one tick for each beat of a 100 ms timer. Commands take no time.
 - The game can be paused at the pit or in front of a customer, who is still there afterward.
 - The sun sets after five minutes of ticks. No cloth is moved or dyed after that, and those on the
   ropes go to their customers as they are.
