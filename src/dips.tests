@@ -1,3 +1,4 @@
+import ./helpers/cloths { after_moves }
 import ./patterns { Pattern }
 
 const white: Bands = [0; 8]
@@ -32,15 +33,6 @@ fn moves_by_hand(start: Cloth) -> Map<Folding, (Cloth, Int)> {
   }
 
   found
-}
-
-fn after_moves(start: Cloth, moves: [Move]) -> Cloth {
-  var piece = start
-  for move in moves {
-    piece = piece.after_move(move) else panic("the move was refused")
-  }
-
-  piece
 }
 
 test "from every folding, the routes reach every other by the fewest moves, nearest first" {

@@ -1,4 +1,5 @@
 import ./dips
+import ./helpers/cloths { after_moves, aired, moved, soaked }
 import ./looks { Cell, gets_clearly_darker, on_xterm }
 import ./orders { Order }
 import ./patterns { Pattern }
@@ -620,23 +621,18 @@ test "every bundle that can be folded is drawn whole, at every depth and crease"
 // Each is a fold, if the cloth allows it, a soaking, and whether that's aired before the next.
 type Soakings = List<(Depth, Depth, Bool)> where it.size <= 4
 
-fn hung_for(piece: Cloth, depth: Depth, ticks: Int) -> Cloth {
-  var hung = piece.after_move(:hang(min(depth, piece.folding.height))) else panic("it was refused")
-  for _ in 0..ticks { hung = hung.after_tick() }
-  hung
-}
-
 test "the advice never denies a way that the player then takes" (soakings: Soakings) {
   var piece = Cloth.new(), stages = List<Cloth>()
   for (flap, depth, is_aired) in soakings {
     stages.push(piece)
-    flat = piece.after_move(:unfold) else panic("it was refused")
-    piece = hung_for(flat.after_move(:fold(flap)) else flat, depth, 30)
-    if is_aired { piece = hung_for(piece, 0, 50) }
+    flat = moved(piece, :unfold)
+    folded = flat.after_move(:fold(flap)) else flat
+    piece = soaked(folded, min(depth, folded.folding.height))
+    if is_aired { piece = aired(piece) }
   }
 
   // The customer wants just what came of them, so it was within reach at every stage.
-  wanted: dips.Wanted = hung_for(piece, 0, 50).bands()
+  wanted: dips.Wanted = aired(piece).bands()
   for i, stage_cloth in stages {
     words = word_advice(advise(stage_cloth, wanted), stage_cloth)
     if words.starts_with("No dips") {
@@ -648,8 +644,7 @@ test "the advice never denies a way that the player then takes" (soakings: Soaki
 
 test "the longest advice fits on the screen" {
   set_time_limit(120s)
-  var piece = Cloth.new().after_move(:hang(8)) else panic("it wasn't lowered")
-  for _ in 0..30 { piece = piece.after_tick() }
+  piece = soaked(Cloth.new(), 8)
 
   // With one dip left there's no choice of dip, so these take the most moves.
   routes = dips.routes_from(piece.folding)
@@ -666,11 +661,7 @@ test "the longest advice fits on the screen" {
   }
 
   for route in routes {
-    var folded = piece
-    for move in route.moves {
-      folded = folded.after_move(move) else panic("it was refused")
-    }
-
+    folded = after_moves(piece, route.moves)
     for wanted in goals {
       words = word_advice(advise(folded, wanted), folded)
       expect words.starts_with("Air first. 1 dip left.") and words.size < 80
