@@ -1,20 +1,9 @@
 // These take moves back by the game's keys.
-import extra/term_ui as ui
-import ./playing { Player }
+import ./helpers/player { Player, letters_on }
 
 const no_move = "There's no move to take back."
 const flat = "a b c d e f g h ~"
 const halved = "ah bg cf de ~"
-
-fn Player.at_pit(state: App) -> Player {
-  var player = Player { state, session: ui.Session.new((80, 24)) }
-  player.press("\r")
-  player
-}
-
-fn with_or_without_week() -> App {
-  if each(true, false) { App.new_week(7) } else { App.new(7) }
-}
 
 fn Player.held(self) -> Cloth {
   @state.day.job(@state.side)?.cloth else panic("the rope is empty")
@@ -23,13 +12,13 @@ fn Player.held(self) -> Cloth {
 // The letters on each row of a cloth as it's drawn, from the top, with ~ for the dye's surface.
 fn Player.hanging(edit self, side: Side = :left) -> Text {
   screen = @screen()
-  var rows = List.filled_by(18, row => playing.letters_on(screen, side, row + 1))
+  var rows = List.filled_by(18, row => letters_on(screen, side, row + 1))
   rows.insert(10, "~")
   rows.filter(row => not row.is_empty()).join(" ")
 }
 
 test "z takes back a second fold, and Z an unfolding" {
-  var player = Player.at_pit(with_or_without_week())
+  var player = Player.in_pile_or_week_7()
   player.press(each("f4f2z", "f4uZ"))
   expect player.hanging() == halved
   player.dip(1)
@@ -37,19 +26,19 @@ test "z takes back a second fold, and Z an unfolding" {
 }
 
 test "a second z neither goes further back nor redoes the move" {
-  var player = Player.at_pit(with_or_without_week())
+  var player = Player.in_pile_or_week_7()
   player.press("z")
-  expect player.screen().contains(no_move)
+  expect player.sees(no_move)
   player.press("f3rz")
-  expect not player.screen().contains(no_move)
+  expect not player.sees(no_move)
   player.press("z")
-  expect player.screen().contains(no_move)
+  expect player.sees(no_move)
   player.dip(1)
   expect player.held().bands() == [0, 0, 0, 0, 1, 1, 0, 0]
 }
 
 test "z puts a cloth back in the dye" {
-  var player = Player.at_pit(with_or_without_week())
+  var player = Player.in_pile_or_week_7()
   player.press("5rz")
   expect player.hanging() == "a b c ~ d e f g h"
   player.wait(3s)
@@ -59,7 +48,7 @@ test "z puts a cloth back in the dye" {
 }
 
 test "each cloth remembers its own last move" {
-  var player = Player.at_pit(with_or_without_week())
+  var player = Player.in_pile_or_week_7()
   player.press("f4\tr\t")
   player.wait(10s)
   player.press("z")
@@ -69,15 +58,15 @@ test "each cloth remembers its own last move" {
 }
 
 test "a command that's refused or changes nothing isn't a move" {
-  var player = Player.at_pit(with_or_without_week())
+  var player = Player.in_pile_or_week_7()
   player.press("f4228")
-  expect player.screen().contains("too short")
+  expect player.sees("too short")
   player.press("z")
   expect player.hanging() == halved
 }
 
 test "z withdraws a crease, and takes back the lift for it" {
-  var player = Player.at_pit(with_or_without_week())
+  var player = Player.in_pile_or_week_7()
   player.press("3fz")
   expect player.state.mode is :working and player.hanging() == "a b c d e ~ f g h"
   player.press("2")
@@ -85,33 +74,33 @@ test "z withdraws a crease, and takes back the lift for it" {
 }
 
 test "the lift for a crease is a move of its own, unless the cloth was already clear" {
-  var player = Player.at_pit(with_or_without_week())
+  var player = Player.in_pile_or_week_7()
   player.press(each("3f4z", "rfz", "fz"))
   expect player.state.mode is :working and player.hanging() == flat
 }
 
 test "z doesn't take back a sale" {
-  var player = Player.at_pit(with_or_without_week())
+  var player = Player.in_pile_or_week_7()
   player.dip(5)
   player.dip(2)
   player.press("\r")
   before = player.state
   player.press("z")
-  expect player.state == before and player.screen().contains("for Jummai")
+  expect player.state == before and player.sees("for Jummai")
   player.press("\r\rz")
-  expect player.screen().contains(no_move) and player.state.day.earned() == 20
+  expect player.sees(no_move) and player.state.day.earned() == 20
 }
 
 test "z doesn't take back a fresh cloth" {
-  var player = Player.at_pit(App.new_week(7))
+  var player = Player.in_week_7()
   player.dip(4)
   player.press("xyz")
-  expect player.screen().contains(no_move) and player.screen().contains("purse 10")
+  expect player.sees(no_move) and player.sees("purse 10")
   expect player.hanging() == flat and player.held().is_white()
 }
 
 test "z withdraws a question, and takes back the move before it" {
-  var player = Player.at_pit(App.new_week(7))
+  var player = Player.in_week_7()
   player.dip(4)
   player.press("r" + each("\r", "x"))
   expect player.state.mode is :asking(_) | :discarding
@@ -120,17 +109,17 @@ test "z withdraws a question, and takes back the move before it" {
 }
 
 test "z is refused while the other cloth has the room, and works once that's raised" {
-  var player = Player.at_pit(with_or_without_week())
+  var player = Player.in_pile_or_week_7()
   player.press("6r\t3\t")
   before = player.state.day
   player.press("z")
-  expect player.state.day == before and player.screen().contains("no room in the pit")
+  expect player.state.day == before and player.sees("no room in the pit")
   player.press("\t2\tz")
   expect player.hanging() == "a b ~ c d e f g h"
 }
 
 test "z does nothing during a pause, after sunset or in the evening" {
-  var player = Player.at_pit(with_or_without_week())
+  var player = Player.in_pile_or_week_7()
   (time, keys) = each((0s, "p"), (5m, ""), (5m, "\r\r\r\r"))
   player.press("r\tr")
   player.skip(time)
@@ -141,11 +130,11 @@ test "z does nothing during a pause, after sunset or in the evening" {
 }
 
 test "the key help and the instructions mention z" {
-  var player = Player.at_pit(with_or_without_week())
+  var player = Player.in_pile_or_week_7()
   expect player.screen().lines()[22].trim()
     == "←→ rope  ↑↓ 1-8 dip  Space lift  f fold  r reverse  u unfold  z take back"
   player.press("p")
-  expect player.screen().contains("z takes back the held cloth's last move, but not its dye.")
+  expect player.sees("z takes back the held cloth's last move, but not its dye.")
 }
 
 // Each is a key, and then some ticks. They're all over before sunset.
@@ -158,7 +147,7 @@ const handling_keys = "1258 ffru\tzzz"
 test "after any handling, z brings back the last picture of the cloth that was different" (
   turns: Turns,
 ) {
-  var player = Player.at_pit(App.new(7)), earlier: List<Text?> = [none, none]
+  var player = Player.in_pile_7(), earlier: List<Text?> = [none, none]
   for (index, ticks) in turns {
     (key, side) = (handling_keys[index..index + 1], player.state.side)
     (held, beside) = (player.hanging(side), player.hanging(side.other()))

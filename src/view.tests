@@ -1,75 +1,45 @@
 import ./dips
 import ./helpers/cloths { after_moves, aired, moved, soaked }
-import ./looks { Cell, gets_clearly_darker, on_xterm }
+import ./helpers/looks { Cell, gets_clearly_darker, on_xterm }
+import ./helpers/player { Player, card_line, letters_on }
 import ./orders { Order }
 import ./patterns { Pattern }
-import ./playing { Player, letters_on }
 
 const up = "\x1b[A"
 const down = "\x1b[B"
 const left = "\x1b[D"
 const right = "\x1b[C"
 
-fn Player.at_pit(wanted: [Pattern] = [:wet_hem, :river, :sash]) -> Player {
-  Player.with_pile(wanted.map(pattern => Order { customer: :amina, design: :named(pattern) }))
-}
-
-fn Player.with_pile(pile: List<Order>) -> Player {
-  var player = Player { state: App.with_pile(pile), session: ui.Session.new((80, 24)) }
-  player.press("\r")
-  player
-}
-
-// Its first order is Jummai's "First rain".
-fn Player.in_pile_7(palette: ColorSupport = :true_color) -> Player {
-  Player { ..Player.with_pile(orders.deal_pile(7)), palette }
-}
-
-fn Player.card_line(edit self, index: Int) -> Text { card_line(@screen(), :left, index) }
-
-// One strip's line on a card, without the blocks that it's drawn in.
-fn card_line(screen: Str, side: Side, index: Int) -> Text {
-  start = if side is :left { 0 } else { 57 }
-  var line = ""
-  for char in screen.lines()[13 + index].char_list()[start..].first_items(23) {
-    if char != '█' { line.push_char(char) }
-  }
-
-  line.trim()
-}
-
-fn Player.letters_on(edit self, row: Int) -> Text { letters_on(@screen(), :left, row) }
-
 test "the arrows and the digits set the depth, and Space lifts the cloth" {
-  var player = Player.at_pit()
+  var player = Player.with_orders()
   expect player.letters_on(3) == "a" and player.letters_on(10) == "h"
   player.press(down + down + down + up)
-  expect player.letters_on(12) == "h" and player.screen().contains("2 of 8 strips")
+  expect player.letters_on(12) == "h" and player.sees("2 of 8 strips")
   player.press("8" + down)
   expect player.letters_on(11) == "a" and player.letters_on(18) == "h"
   player.press(" " + up)
-  expect player.screen().contains("0 of 8 strips") and player.state.refusal is none
+  expect player.sees("0 of 8 strips") and player.state.refusal is none
 }
 
 test "r turns the cloth over" {
-  var player = Player.at_pit()
+  var player = Player.with_orders()
   player.press("3r")
   expect player.letters_on(3) == "h" and player.letters_on(10) == "a"
 }
 
 test "the screen says why the second cloth won't go in, until the next key" {
-  var player = Player.at_pit()
+  var player = Player.with_orders()
   player.press("6" + right + "3")
-  expect player.screen().contains("no room in the pit")
+  expect player.sees("no room in the pit")
   player.press("2")
-  expect player.screen().contains("8 of 8 strips") and not player.screen().contains("no room")
+  expect player.sees("8 of 8 strips") and not player.sees("no room")
 }
 
 test "the afternoon waits while the terminal is too small" {
-  var player = Player.at_pit()
+  var player = Player.with_orders()
   player.wait(1s)
   player.session.resize(each((79, 24), (80, 23)))
-  expect player.screen().contains("Paused")
+  expect player.sees("Paused")
   before = player.state
   player.press("4\ry")
   player.wait(1s)
@@ -82,10 +52,10 @@ test "a small terminal says how many times to press q or Q, on every screen" {
   (keys, presses) =
     each(("", 2), ("f", 2), ("\r", 2), ("\ry", 2), ("p", 1), ("\ryp", 1), ("\ry\r\r", 1))
   key = each("q", "Q")
-  var player = Player.at_pit([:wet_hem])
+  var player = Player.with_orders([:wet_hem])
   player.press(keys)
   player.resize((60, 20))
-  expect player.screen().contains("Paused")
+  expect player.sees("Paused")
   if presses == 2 {
     expect player.screen().lines()[1] == "Press q twice to quit."
     player.press(key)
@@ -101,14 +71,14 @@ test "q pauses a small terminal, and the soaking goes on from where it was" {
   player.press("4")
   player.wait(2s)
   player.resize((60, 20))
-  expect player.screen().contains("Press q twice to quit.")
+  expect player.sees("Press q twice to quit.")
   player.press("q")
-  expect not player.session.has_quit() and player.screen().contains("Press q to quit.")
+  expect not player.session.has_quit() and player.sees("Press q to quit.")
   player.wait(10s)
   player.resize((80, 24))
-  expect player.screen().contains("The sun waits while you read.")
+  expect player.sees("The sun waits while you read.")
   player.press("\r")
-  expect player.screen().contains("1:02 pm")
+  expect player.sees("1:02 pm")
   player.wait(900ms)
   expect [4, 5, 6, 7].all(i => player.card_line(i).contains("soak"))
   player.wait(100ms)
@@ -117,27 +87,27 @@ test "q pauses a small terminal, and the soaking goes on from where it was" {
 
 test "a customer waits after Q in a small terminal" {
   var player = Player.in_pile_7()
-  expect player.screen().contains("8 more in the pile")
+  expect player.sees("8 more in the pile")
   player.press("\ry")
   player.resize((60, 20))
   player.press("Q")
   expect not player.session.has_quit()
   player.resize((80, 24))
-  expect player.screen().contains("Your customer waits")
+  expect player.sees("Your customer waits")
   player.press("\r")
-  expect player.screen().contains("First rain, for Jummai") and player.screen().contains("≡")
+  expect player.sees("First rain, for Jummai") and player.sees("≡")
   player.press("\r\r")
-  expect player.screen().contains("7 more in the pile")
+  expect player.sees("7 more in the pile")
 }
 
 test "a screen of any size can be drawn" (columns: u8, rows: u8) {
-  var player = Player.at_pit()
+  var player = Player.with_orders()
   player.session.resize((Int(columns), Int(rows)))
   _ = player.screen()
 }
 
 test "f twice folds the cloth in half, and u shakes it out" {
-  var player = Player.at_pit()
+  var player = Player.with_orders()
   player.press("8ff")
   expect player.letters_on(7) == "ah" and player.letters_on(10) == "de"
   player.press("ff1")
@@ -149,26 +119,26 @@ test "f twice folds the cloth in half, and u shakes it out" {
 }
 
 test "the crease is chosen by the arrows or by its number" {
-  var player = Player.at_pit()
+  var player = Player.with_orders()
   player.press(each("f2", "f" + down + down + "\r", "f" + down.repeat(9) + up + "f"))
   expect player.letters_on(10) == "fg" and player.state.mode is :working
 }
 
 test "another key leaves the cloth unfolded" {
-  var player = Player.at_pit()
+  var player = Player.with_orders()
   player.press("f" + each("\x1b", " ", right))
   expect player.letters_on(10) == "h" and player.state.mode is :working
 }
 
 test "all eight layers of the tightest bundle can be seen, and it folds no further" {
-  var player = Player.at_pit()
+  var player = Player.with_orders()
   player.press("f4f2f1f")
-  expect player.letters_on(10) == "abcdefgh" and player.screen().contains("too short")
+  expect player.letters_on(10) == "abcdefgh" and player.sees("too short")
 }
 
 test "a card follows a strip through its soaking and its airing" {
-  var player = Player.at_pit()
-  expect player.screen().contains("Amina: Wet hem") and player.screen().contains("Amina: River")
+  var player = Player.with_orders()
+  expect player.sees("Amina: Wet hem") and player.sees("Amina: River")
   expect player.card_line(0) == "a 0 0 ✓" and player.card_line(7) == "h 1 0 1 dip"
   player.press("5")
   player.wait(2s)
@@ -183,7 +153,7 @@ test "a card follows a strip through its soaking and its airing" {
 }
 
 test "a lift that's quicker than a tick still starts the soaking again" {
-  var player = Player.at_pit()
+  var player = Player.with_orders()
   player.press("4")
   player.wait(2s)
   player.press(" ")
@@ -197,7 +167,7 @@ test "a lift that's quicker than a tick still starts the soaking again" {
 }
 
 test "a card warns before a forgotten cloth takes up a second shade" {
-  var player = Player.at_pit()
+  var player = Player.with_orders()
   player.press("1")
   player.wait(12s)
   expect player.card_line(7) == "h 1 0 lift! 3s"
@@ -207,7 +177,7 @@ test "a card warns before a forgotten cloth takes up a second shade" {
 
 test "a card doesn't ask for a soaking that a strip already has" {
   (first_dip, advice) = each((3s, "lift"), (15s, "steeped +2"))
-  var player = Player.at_pit()
+  var player = Player.with_orders()
   player.press("1")
   player.skip(first_dip)
   player.press(" 1")
@@ -216,63 +186,63 @@ test "a card doesn't ask for a soaking that a strip already has" {
 }
 
 test "a second of play is a minute of the afternoon" {
-  var player = Player.at_pit()
-  expect player.screen().contains("1:00 pm") and player.screen().contains("1 more in the pile")
+  var player = Player.with_orders()
+  expect player.sees("1:00 pm") and player.sees("1 more in the pile")
   player.wait(7s)
-  expect player.screen().contains("1:07 pm")
+  expect player.sees("1:07 pm")
 }
 
 test "an exact cloth is unfolded beside its order, while the afternoon waits" {
-  var player = Player.at_pit([:river, :wet_hem, :sash])
+  var player = Player.with_orders([:river, :wet_hem, :sash])
   player.press("ff")
   player.dip(2)
   player.dip(2)
   player.press("\r")
   player.wait(2s)
-  expect player.screen().contains("Amina pays 40 of 40 cowries.")
+  expect player.sees("Amina pays 40 of 40 cowries.")
   expect player.screen().count("✓") == 8 and player.state.day.ticks == 160
   player.press("\r")
-  expect player.screen().contains("Amina: Sash") and player.screen().contains("40 cowries")
+  expect player.sees("Amina: Sash") and player.sees("40 cowries")
 }
 
 test "a green cloth can't be handed over" {
-  var player = Player.at_pit()
+  var player = Player.with_orders()
   player.press("4")
   player.wait(3s)
   player.press(" \r")
-  expect player.screen().contains("still green") and player.state.day.sales.is_empty()
+  expect player.sees("still green") and player.state.day.sales.is_empty()
 }
 
 test "the screen stops calling a cloth green once it has aired" {
-  var player = Player.at_pit()
+  var player = Player.with_orders()
   player.press("h4")
   player.wait(3s)
   player.press(" \r")
   player.wait(4900ms)
-  expect player.screen().contains("still green")
+  expect player.sees("still green")
   player.wait(100ms)
-  expect not player.screen().contains("still green") and player.screen().contains("From white")
+  expect not player.sees("still green") and player.sees("From white")
 }
 
 test "a flat cloth isn't called folded when a crease is refused" {
-  var player = Player.at_pit()
+  var player = Player.with_orders()
   player.press("f8")
-  expect player.screen().contains("The cloth is too short for that.")
+  expect player.sees("The cloth is too short for that.")
 }
 
 test "a cloth that isn't right goes only after y" {
-  var player = Player.at_pit()
+  var player = Player.with_orders()
   player.dip(5)
   player.press("y\r\r\r")
-  expect player.screen().contains("It's 1 shade off, and would earn 12 of 20 cowries.")
+  expect player.sees("It's 1 shade off, and would earn 12 of 20 cowries.")
   expect player.state.day.sales.is_empty()
   player.press("y")
   player.wait(2s)
-  expect player.screen().contains("1 too dark") and player.state.day.earned() == 12
+  expect player.sees("1 too dark") and player.state.day.earned() == 12
 }
 
 test "a y that comes after another key sells nothing" {
-  var player = Player.at_pit()
+  var player = Player.with_orders()
   player.press("\r")
   player.press(each("\x1b", "\t", right, "1", "h", "p\r"))
   player.press("y")
@@ -280,25 +250,25 @@ test "a y that comes after another key sells nothing" {
 }
 
 test "a cloth that turns green during the question isn't sold" {
-  var player = Player.at_pit()
+  var player = Player.with_orders()
   player.press("4\r")
   player.wait(3s)
-  expect player.screen().contains("still green")
+  expect player.sees("still green")
   player.press("y")
   expect player.state.day.sales.is_empty()
 }
 
 test "Enter offers the held cloth, even when the other is exact" {
-  var player = Player.at_pit()
+  var player = Player.with_orders()
   player.dip(4)
   player.press(right + "\r")
-  expect player.screen().contains("would earn 0 of 40") and player.state.day.sales.is_empty()
+  expect player.sees("would earn 0 of 40") and player.state.day.sales.is_empty()
   player.press(left + "\r")
-  expect player.screen().contains("Wet hem, for Amina") and player.state.day.earned() == 20
+  expect player.sees("Wet hem, for Amina") and player.state.day.earned() == 20
 }
 
 test "the cloth is shown in its original order, however it hung" {
-  var player = Player.at_pit()
+  var player = Player.with_orders()
   player.press("r")
   player.dip(1)
   player.press("f3rf2\ry")
@@ -308,17 +278,17 @@ test "the cloth is shown in its original order, however it hung" {
 }
 
 test "at sunset both cloths are unfolded as they are, and then the day is added up" {
-  var player = Player.at_pit()
+  var player = Player.with_orders()
   player.dip(4)
   player.press(each("", "f", "8", right + "\r"))
   player.skip(291s)
-  expect player.screen().contains("5:59 pm")
+  expect player.sees("5:59 pm")
   player.wait(3s)
-  expect player.screen().contains("The sun has set.") and player.screen().contains("pays 20 of 20")
+  expect player.sees("The sun has set.") and player.sees("pays 20 of 20")
   player.press("\r\r")
-  expect player.screen().contains("River, for Amina") and player.screen().contains("pays 0 of 40")
+  expect player.sees("River, for Amina") and player.sees("pays 0 of 40")
   player.press("\r")
-  expect player.screen().contains("You earned 20 of 100 cowries.")
+  expect player.sees("You earned 20 of 100 cowries.")
   player.press("n")
   expect player.state.day == App.new(1).day and player.state.mode is :working
 }
@@ -331,10 +301,10 @@ test "an exact cloth that's left in the dye until sunset earns its full price" {
   player.skip(283s)
   expect player.card_line(7) == "h 2 2 steeped +2"
   player.wait(3s)
-  expect player.screen().contains("First rain, for Jummai")
-  expect player.screen().contains("Jummai pays 20 of 20 cowries.")
+  expect player.sees("First rain, for Jummai")
+  expect player.sees("Jummai pays 20 of 20 cowries.")
   player.press("\r\r\r")
-  expect player.screen().contains("You earned 20 of 400 cowries.")
+  expect player.sees("You earned 20 of 400 cowries.")
 }
 
 fn Player.follow(edit self, method: [Move]) {
@@ -365,32 +335,32 @@ test "even the slowest pile can be dyed exactly before sunset, one cloth at a ti
     Pattern.all.filter(pattern => pattern.grade == grade).sorted_by(ticks_to_follow).split_off(2)
   })
 
-  var player = Player.at_pit(slowest)
+  var player = Player.with_orders(slowest)
   player.finish_pile()
-  expect player.screen().contains("The pile is done") and player.screen().count("✓") == 10
-  expect player.screen().contains("You earned 400 of 400 cowries.")
-  expect player.screen().contains(`The master says, "Tomorrow you'll have a pit of your own."`)
+  expect player.sees("The pile is done") and player.screen().count("✓") == 10
+  expect player.sees("You earned 400 of 400 cowries.")
+  expect player.sees(`The master says, "Tomorrow you'll have a pit of your own."`)
 }
 
 test "the instructions pause the afternoon" {
-  var player = Player.at_pit()
+  var player = Player.with_orders()
   player.press("4" + each("p", "?", "q"))
   player.wait(1s)
-  expect player.screen().contains("Lower the cloth for 3s") and player.state.day.ticks == 0
+  expect player.sees("Lower the cloth for 3s") and player.state.day.ticks == 0
   player.press("\r")
   player.wait(1s)
-  expect player.screen().contains("4 of 8 strips") and player.state.day.ticks == 10
+  expect player.sees("4 of 8 strips") and player.state.day.ticks == 10
 }
 
 test "the afternoon runs over a crease, a question or a hint" {
-  var player = Player.at_pit()
+  var player = Player.with_orders()
   player.press("4" + right + each("f", "\r", "h"))
   player.wait(3s)
   expect player.state.day.ticks == 30 and player.card_line(7) == "h 1 0 lift"
 }
 
 test "it takes a second q to give up an afternoon" {
-  var player = Player.at_pit()
+  var player = Player.with_orders()
   player.press("q")
   expect not player.session.has_quit()
   player.press("q")
@@ -398,7 +368,7 @@ test "it takes a second q to give up an afternoon" {
 }
 
 test "q pauses and then quits while a customer looks at a cloth" {
-  var player = Player.at_pit()
+  var player = Player.with_orders()
   player.press("4" + right + "\ry")
   player.wait(each(0s, 2s))
   player.press("q")
@@ -409,27 +379,27 @@ test "q pauses and then quits while a customer looks at a cloth" {
 }
 
 test "a customer waits through a pause, by day or after sunset" {
-  var player = Player.at_pit()
+  var player = Player.with_orders()
   if each(true, false) { player.press("\ry") } else { player.skip(5m) }
   player.press("p")
-  expect player.screen().contains("Your customer waits")
+  expect player.sees("Your customer waits")
   player.press("\r")
   player.wait(2s)
-  expect player.screen().contains("Amina pays 0 of 20") and player.state.day.sales.size == 1
+  expect player.sees("Amina pays 0 of 20") and player.state.day.sales.size == 1
 }
 
 test "an empty rope says so, and q quits once the day is done" {
-  var player = Player.at_pit([:wet_hem])
+  var player = Player.with_orders([:wet_hem])
   player.press(right + each("4", "f", "r", "u", "z", "\r", up, down))
-  expect player.screen().contains("There's no cloth on this rope.")
+  expect player.sees("There's no cloth on this rope.")
   player.press(left + "\ry\r\r")
-  expect player.screen().contains("The pile is done") and not player.session.has_quit()
+  expect player.sees("The pile is done") and not player.session.has_quit()
   player.press("q")
   expect player.session.has_quit()
 }
 
 test "a key that means nothing changes nothing" {
-  var player = Player.at_pit()
+  var player = Player.with_orders()
   player.press(each("4", "f", "\r", "p"))
   before = player.state
   player.press(each("9", "x", "é", "\x7f", "\x19"))
@@ -437,7 +407,7 @@ test "a key that means nothing changes nothing" {
 }
 
 test "Caps Lock changes no key, on any screen" {
-  var plain = Player.at_pit([:wet_hem])
+  var plain = Player.with_orders([:wet_hem])
   plain.press(each("", "f", "\r", "p", "\ry", "\ry\r\r"))
   plain.session.resize(each((80, 24), (60, 20)))
   _ = plain.screen()
@@ -450,19 +420,19 @@ test "Caps Lock changes no key, on any screen" {
 }
 
 test "h gives the master's method for the cloth in hand" {
-  var player = Player.at_pit()
+  var player = Player.with_orders()
   player.press("h" + right)
-  expect player.screen().contains("From white: fold 4, dip 2, dip 2. Air each dip.")
+  expect player.sees("From white: fold 4, dip 2, dip 2. Air each dip.")
   player.press(each("h", "\ry\r\r"))
-  expect player.state.mode is :working and not player.screen().contains("From white")
+  expect player.state.mode is :working and not player.sees("From white")
 }
 
 test "every order's name and hint fit on the screen" {
   pattern = each(Pattern.all)
-  var player = Player.with_pile([Order { customer: :danladi, design: :named(pattern) }])
+  var player = Player.at_pit(App.with_pile([Order { customer: :danladi, design: :named(pattern) }]))
   player.press("h")
-  expect player.screen().contains("Danladi: {pattern.title}")
-  expect player.screen().contains(hint(pattern))
+  expect player.sees("Danladi: {pattern.title}")
+  expect player.sees(hint(pattern))
 }
 
 // Keys that matter, and time, so that random play gets somewhere.
@@ -503,7 +473,7 @@ test "no play breaks the screen, or shows a customer a lighter cloth" (
   seed: u32,
   inputs: List<Input>,
 ) {
-  var player = Player.with_pile(orders.deal_pile(seed))
+  var player = Player.at_pit(App.new(seed))
   player.skip(each(0s, 280s))
   for input in inputs {
     before = player.state.day
@@ -526,7 +496,7 @@ test "after any play, a small terminal obeys q as a full one does, and no other 
   inputs: List<Input>,
   size: SmallSize,
 ) {
-  var full = Player.at_pit()
+  var full = Player.with_orders()
   full.skip(each(0s, 280s))
   for input in inputs { full.play(input) }
 
@@ -565,7 +535,7 @@ fn Player.take_turn(edit self, held: Side, move: Move, ticks: u8) {
 }
 
 test "the screen shows both cloths as they are, however they're folded" (turns: Turns) {
-  var player = Player.at_pit([:durbar, :night_market])
+  var player = Player.with_orders([:durbar, :night_market])
   for (held, move, ticks) in turns {
     player.take_turn(held, move, ticks)
     screen = player.screen()
@@ -589,7 +559,7 @@ test "the screen shows both cloths as they are, however they're folded" (turns: 
 
 // A player for each way that the left cloth can be folded.
 fn every_folding() -> List<Player> {
-  var players: List<Player> = [Player.at_pit()], done = 0
+  var players: List<Player> = [Player.with_orders()], done = 0
   while done < players.size {
     for keys in ["r", "f1", "f2", "f3", "f4", "f5", "f6", "f7"] {
       var next = copy players[done]
@@ -669,14 +639,12 @@ test "the longest advice fits on the screen" {
   }
 }
 
-fn Player.cells(edit self) -> List<List<Cell>> { looks.cells(@frame(), @palette) }
-
 const palettes: List<ColorSupport> = [:true_color, :ansi256, :ansi16]
 const shades: List<Int> = [0, 1, 2, 3, 4, 5]
 
 // The left cloth has shades 0 to 5 on its strips c to h.
 fn Player.with_every_shade(palette: ColorSupport) -> Player {
-  var player = Player { ..Player.at_pit([:dala_hill]), palette }
+  var player = Player.with_orders([:dala_hill], palette)
   for depth in 1..=5 { player.dip(depth) }
   player
 }
@@ -748,18 +716,13 @@ test "no letter or number is lost in its background" {
 }
 
 test "every screen of a week is legible, and has room to say that a save failed" {
-  var player = Player {
-    state: App.new_week(7),
-    session: ui.Session.new((80, 24)),
-    palette: each(palettes),
-  }
-
+  var player = Player.new(App.new_week(7), each(palettes))
   player.state.note_save(has_failed: true)
   whole_day = "\ry\r\r".repeat(10)
   for keys in ["", "\rh4", "x", "y\ry", "\r" + whole_day, "n{whole_day}".repeat(4), "n"] {
     player.press(keys)
     player.skip(3s)
-    expect player.screen().contains("Couldn't save the week.")
+    expect player.sees("Couldn't save the week.")
     for row in player.cells() {
       expect row.filter(cell => cell.char is '!'..='}' and not cell.is_legible()) == []
     }
@@ -769,7 +732,7 @@ test "every screen of a week is legible, and has room to say that a save failed"
 }
 
 test "with 16 colors, a card's warning isn't red on red" {
-  var player = Player { ..Player.at_pit(), palette: :ansi16 }
+  var player = Player.with_orders(palette: :ansi16)
   player.press("1")
   player.skip(12s)
   expect player.card_line(7) == "h 1 0 lift! 3s"

@@ -1,33 +1,18 @@
 // These play a week by its keys.
-import extra/term_ui as ui
 import ./advice
 import ./afternoon { Job }
 import ./app { App, Command }
 import ./cloth { Cloth }
+import ./helpers/player { Player }
 import ./orders { Order }
-import ./playing { Player }
 import ./saved
 
 const no_way = "No dips can make this cloth exact, if each is aired before the next."
 
-// In week 7, the left rope has Jummai's "First rain", and the right has Sani's "Morning sky".
-fn Player.in_week(seed: u32 = 7) -> Player {
-  var player = Player { state: App.new_week(seed), session: ui.Session.new((80, 24)) }
-  player.press("\r")
-  player
-}
-
-fn Player.sees(edit self, text: Str) -> Bool { @screen().contains(text) }
-
-fn Player.row(edit self, row: Int) -> Text { @screen().lines()[row].words().list().join(" ") }
-
-// The purse, as the pit's screen shows it.
-fn Player.purse(edit self) -> Int? { (try @row(0).cut_text("purse ").1).cut(' ').0.to_int() }
-
 fn Player.give_up_day(edit self) { @press("\ry\r\r".repeat(10)) }
 
 test "a week of white cloths ends on a ledger, where only q works" {
-  var player = Player.in_week()
+  var player = Player.in_week_7()
   expect player.state.day == App.new(7).day
   for i, worth in [400, 500, 700, 900, 1100] {
     expect player.sees("Day {i + 1} of 5") and player.purse() == 20
@@ -60,7 +45,7 @@ test "a week of white cloths ends on a ledger, where only q works" {
 }
 
 test "the purse gains every payment, even at sunset, and carries over" {
-  var player = Player.in_week()
+  var player = Player.in_week_7()
   player.dip(5)
   player.press("\ry\r\r\t")
   expect player.purse() == 28
@@ -72,9 +57,6 @@ test "the purse gains every payment, even at sunset, and carries over" {
   player.press("n")
   expect player.sees("Day 2 of 5") and player.sees("1:00 pm") and player.purse() == 48
 }
-
-// The line that has the advice, a question or a refusal.
-fn Player.message(edit self) -> Text { @row(21) }
 
 // The keys for the next dip, as they're read from the screen.
 fn Player.advised_keys(edit self) -> Text? {
@@ -97,7 +79,7 @@ fn Player.follow_advice(edit self) {
 }
 
 test "advice is paid for once for each order, and starts from the present folding" {
-  var player = Player.in_week()
+  var player = Player.in_week_7()
   expect player.sees("h advice for 4") and player.message() == ""
   player.press("h")
   expect player.purse() == 16 and player.message() == "2 dips left. Next: dip at 2."
@@ -116,7 +98,7 @@ test "advice is paid for once for each order, and starts from the present foldin
 }
 
 test "advice on a green cloth says to air first, and looks past the airing" {
-  var player = Player.in_week()
+  var player = Player.in_week_7()
   player.dip(1)
   player.press("h")
   expect player.message() == "2 dips left. Next: dip at 2."
@@ -132,7 +114,7 @@ test "advice on a green cloth says to air first, and looks past the airing" {
 }
 
 test "h says for nothing that a cloth needs no more dips, for as long as that's so" {
-  var player = Player.in_week()
+  var player = Player.in_week_7()
   player.dip(5)
   player.press("2")
   player.skip(3s)
@@ -143,7 +125,7 @@ test "h says for nothing that a cloth needs no more dips, for as long as that's 
 }
 
 test "the advice gives up on two dips at 2 only if each dip is aired, and one airing saves them" {
-  var player = Player.in_week()
+  var player = Player.in_week_7()
   (keys_before, keys_after, purse) = each(("", "h", 20), ("h", "", 16))
   player.press(keys_before)
   player.dip(2)
@@ -160,7 +142,7 @@ test "the advice gives up on two dips at 2 only if each dip is aired, and one ai
 }
 
 test "a cloth that more soaking saves isn't still called spoiled, and its way isn't given away" {
-  var player = Player.in_week()
+  var player = Player.in_week_7()
   player.press("4")
   player.skip(3s)
   player.press("5h")
@@ -170,7 +152,7 @@ test "a cloth that more soaking saves isn't still called spoiled, and its way is
 }
 
 test "advice can take the last cowry, and is then refused with its cost" {
-  var player = Player.in_week()
+  var player = Player.in_week_7()
   player.press("h\th\ry\r\rh\ry\r\rh")
   expect player.purse() == 0 and player.advised_keys() is not none
   player.press("\ry\r\rh")
@@ -213,7 +195,7 @@ test "with all fifty advised the week ends at 2900, and with none on day 2 at 30
   set_time_limit(120s)
   (day_2_spending, purse, prize) =
     each((100, 2900, "a place as journeyman"), (0, 3000, "a pit of your own"))
-  var player = Player.in_week()
+  var player = Player.in_week_7()
   for day in 1..=5 {
     var unadvised = copy player
     steps = player.follow_advice_all_day()
@@ -268,7 +250,7 @@ fn advised_commands(held: Job?) -> (List<Command>, Int) {
 }
 
 test "following the advice finishes every day of any week before sunset" (seed: u32) {
-  var player = Player.in_week(seed)
+  var player = Player.at_pit(App.new_week(seed))
   for _ in 1..=5 {
     while player.state.mode is :working { take_advised_step(edit player.state) }
     expect player.sees("The pile is done")
@@ -279,7 +261,7 @@ test "following the advice finishes every day of any week before sunset" (seed: 
 }
 
 test "a spoiled cloth is replaced for 10, until the purse is too low" {
-  var player = Player.in_week()
+  var player = Player.in_week_7()
   player.dip(4)
   player.press("h")
   expect player.message() == no_way and player.purse() == 20
@@ -299,7 +281,7 @@ test "a spoiled cloth is replaced for 10, until the purse is too low" {
 }
 
 test "a green cloth can be replaced but a white one can't, and its advice stays paid for" {
-  var player = Player.in_week()
+  var player = Player.in_week_7()
   player.press("x")
   expect player.sees("This cloth is still white")
   player.press("hf42")
@@ -313,7 +295,7 @@ test "a green cloth can be replaced but a white one can't, and its advice stays 
 }
 
 test "the screen stops calling a cloth white once it has soaked" {
-  var player = Player.in_week()
+  var player = Player.in_week_7()
   player.press("4x")
   player.skip(2900ms)
   expect player.sees("still white")
@@ -322,7 +304,7 @@ test "the screen stops calling a cloth white once it has soaked" {
 }
 
 test "any other command withdraws the question about a fresh cloth" {
-  var player = Player.in_week()
+  var player = Player.in_week_7()
   player.dip(4)
   player.press("x")
   player.press(each("\x1b", "\t\t", "1", " ", "f", "r", "z", "h", "n", "p\r"))
@@ -332,14 +314,14 @@ test "any other command withdraws the question about a fresh cloth" {
 
 test "y answers just the question that's on the screen" {
   (keys, sales, purchases) = each(("x\ry", 1, 0), ("\rxy", 0, 1))
-  var player = Player.in_week()
+  var player = Player.in_week_7()
   player.dip(4)
   player.press(keys)
   expect player.state.day.sales.size == sales and player.state.day.purchases.size == purchases
 }
 
 test "the offer of a sale is withdrawn as soon as the held cloth turns green" {
-  var player = Player.in_week()
+  var player = Player.in_week_7()
   usual_keys = [player.row(22), player.row(23)]
   player.press("5\r")
   player.wait(2900ms)
@@ -352,7 +334,7 @@ test "the offer of a sale is withdrawn as soon as the held cloth turns green" {
 }
 
 test "the offer of a sale stays up when the other cloth turns green" {
-  var player = Player.in_week()
+  var player = Player.in_week_7()
   player.press("\t4\t\r")
   player.wait(4s)
   expect player.sees("y hand it over anyway")
@@ -361,7 +343,7 @@ test "the offer of a sale stays up when the other cloth turns green" {
 }
 
 test "the question about a fresh cloth stays up when the held cloth turns green" {
-  var player = Player.in_week()
+  var player = Player.in_week_7()
   player.dip(1)
   player.press("5x")
   player.wait(4s)
@@ -371,7 +353,7 @@ test "the question about a fresh cloth stays up when the held cloth turns green"
 }
 
 test "the sun sets on the question about a fresh cloth" {
-  var player = Player.in_week()
+  var player = Player.in_week_7()
   player.dip(4)
   player.press("x")
   player.skip(5m)
@@ -380,7 +362,7 @@ test "the sun sets on the question about a fresh cloth" {
 }
 
 test "a sale at sunset needs saving, though no key was pressed" {
-  var player = Player.in_week()
+  var player = Player.in_week_7()
   before = player.state
   player.skip(299s)
   expect not player.state.needs_saving(before)
@@ -389,14 +371,14 @@ test "a sale at sunset needs saving, though no key was pressed" {
 }
 
 test "nothing can be bought for an empty rope" {
-  var player = Player.in_week()
+  var player = Player.in_week_7()
   player.press("\ry\r\r".repeat(9) + "\t" + each("h", "x"))
   expect player.message() == "There's no cloth on this rope." and player.purse() == 20
 }
 
 test "without a week the hint is free, and x means nothing" {
-  var player = Player { state: App.new(7), session: ui.Session.new((80, 24)) }
-  player.press("\rh")
+  var player = Player.in_pile_7()
+  player.press("h")
   expect player.message() == "From white: dip 5, dip 2. Air each dip." and player.purse() is none
   player.dip(4)
   before = player.state
@@ -405,7 +387,7 @@ test "without a week the hint is free, and x means nothing" {
 }
 
 test "the instructions explain the week, as well as the dyeing" {
-  var player = Player.in_week()
+  var player = Player.in_week_7()
   player.give_up_day()
   player.press("np")
   for words in [
@@ -465,7 +447,7 @@ test "after any play, the purse and the advice on the screen match an account ke
   inputs: Inputs,
 ) {
   set_time_limit(120s)
-  var playing = Player.in_week(), purse = 20, paid_for = List<Order>()
+  var playing = Player.in_week_7(), purse = 20, paid_for = List<Order>()
   for input in inputs {
     playing.play(input, (edit player, before, key) => {
       sales = player.state.day.sales
@@ -489,7 +471,7 @@ test "after any play, the purse and the advice on the screen match an account ke
 
 test "after any play, stopping and reopening is the same as pausing" (seed: u32, inputs: Inputs) {
   set_time_limit(120s)
-  var playing = Player.in_week(seed)
+  var playing = Player.at_pit(App.new_week(seed))
   for input in inputs {
     playing.play(input, (edit player, _, _) => {
       var paused = copy player.state

@@ -1,7 +1,7 @@
 // Helpers for testing how a screen looks, with xterm's usual colors standing in for any terminal's.
 import colors
 import extra/tui
-import ./paint
+import ../paint
 
 pub data Cell { char: Char, style: tui.Style }
 
