@@ -2,13 +2,12 @@ import ./dips
 import ./helpers/cloths { after_moves, aired, moved, soaked }
 import ./helpers/looks { Cell, gets_clearly_darker, on_xterm }
 import ./helpers/player { Player, card_line, letters_on }
+import ./helpers/typing {
+  down, give_up_order, give_up_orders, keys_for_move, left, right, see_customer_off, sell_anyway,
+  up,
+}
 import ./orders { Order }
 import ./patterns { Pattern }
-
-const up = "\x1b[A"
-const down = "\x1b[B"
-const left = "\x1b[D"
-const right = "\x1b[C"
 
 test "the arrows and the digits set the depth, and Space lifts the cloth" {
   var player = Player.with_orders()
@@ -41,7 +40,7 @@ test "the afternoon waits while the terminal is too small" {
   player.session.resize(each((79, 24), (80, 23)))
   expect player.sees("Paused")
   before = player.state
-  player.press("4\ry")
+  player.press("4" + sell_anyway)
   player.wait(1s)
   expect player.state == before and player.state.day.ticks == 10
   player.press("qq")
@@ -49,8 +48,15 @@ test "the afternoon waits while the terminal is too small" {
 }
 
 test "a small terminal says how many times to press q or Q, on every screen" {
-  (keys, presses) =
-    each(("", 2), ("f", 2), ("\r", 2), ("\ry", 2), ("p", 1), ("\ryp", 1), ("\ry\r\r", 1))
+  (keys, presses) = each(
+    ("", 2),
+    ("f", 2),
+    ("\r", 2),
+    (sell_anyway, 2),
+    ("p", 1),
+    (sell_anyway + "p", 1),
+    (give_up_order, 1),
+  )
   key = each("q", "Q")
   var player = Player.with_orders([:wet_hem])
   player.press(keys)
@@ -88,7 +94,7 @@ test "q pauses a small terminal, and the soaking goes on from where it was" {
 test "a customer waits after Q in a small terminal" {
   var player = Player.in_pile_7()
   expect player.sees("8 more in the pile")
-  player.press("\ry")
+  player.press(sell_anyway)
   player.resize((60, 20))
   player.press("Q")
   expect not player.session.has_quit()
@@ -96,7 +102,7 @@ test "a customer waits after Q in a small terminal" {
   expect player.sees("Your customer waits")
   player.press("\r")
   expect player.sees("First rain, for Jummai") and player.sees("≡")
-  player.press("\r\r")
+  player.press(see_customer_off)
   expect player.sees("7 more in the pile")
 }
 
@@ -271,7 +277,7 @@ test "the cloth is shown in its original order, however it hung" {
   var player = Player.with_orders()
   player.press("r")
   player.dip(1)
-  player.press("f3rf2\ry")
+  player.press("f3rf2" + sell_anyway)
   player.wait(2s)
   lines = player.screen().lines().map(line => line.replace("█", "").words().list().join(" "))
   expect lines[4] == "0 1 1 too dark" and lines[6] == "0 0 ✓" and lines[18] == "1 0 1 too pale"
@@ -310,19 +316,14 @@ test "an exact cloth that's left in the dye until sunset earns its full price" {
 fn Player.follow(edit self, method: [Move]) {
   for move in method {
     @skip(1s)  // A person needs a moment for each step.
-    match move {
-      :hang(depth) => @dip(depth)
-      :fold(flap) => @press("f{flap}")
-      :reverse => @press("r")
-      :unfold => @press("u")
-    }
+    if move is :hang(depth) { @dip(depth) } else { @press(keys_for_move(move)) }
   }
 }
 
 fn Player.finish_pile(edit self) {
   while @state.day.job(@state.side)?.order.design is some(:named(pattern)) {
     @follow(patterns.method(pattern))
-    @press("\r\r\r")
+    @press("\r" + see_customer_off)
   }
 }
 
@@ -369,7 +370,7 @@ test "it takes a second q to give up an afternoon" {
 
 test "q pauses and then quits while a customer looks at a cloth" {
   var player = Player.with_orders()
-  player.press("4" + right + "\ry")
+  player.press("4" + right + sell_anyway)
   player.wait(each(0s, 2s))
   player.press("q")
   player.wait(3s)
@@ -380,7 +381,7 @@ test "q pauses and then quits while a customer looks at a cloth" {
 
 test "a customer waits through a pause, by day or after sunset" {
   var player = Player.with_orders()
-  if each(true, false) { player.press("\ry") } else { player.skip(5m) }
+  if each(true, false) { player.press(sell_anyway) } else { player.skip(5m) }
   player.press("p")
   expect player.sees("Your customer waits")
   player.press("\r")
@@ -392,7 +393,7 @@ test "an empty rope says so, and q quits once the day is done" {
   var player = Player.with_orders([:wet_hem])
   player.press(right + each("4", "f", "r", "u", "z", "\r", up, down))
   expect player.sees("There's no cloth on this rope.")
-  player.press(left + "\ry\r\r")
+  player.press(left + give_up_order)
   expect player.sees("The pile is done") and not player.session.has_quit()
   player.press("q")
   expect player.session.has_quit()
@@ -408,7 +409,7 @@ test "a key that means nothing changes nothing" {
 
 test "Caps Lock changes no key, on any screen" {
   var plain = Player.with_orders([:wet_hem])
-  plain.press(each("", "f", "\r", "p", "\ry", "\ry\r\r"))
+  plain.press(each("", "f", "\r", "p", sell_anyway, give_up_order))
   plain.session.resize(each((80, 24), (60, 20)))
   _ = plain.screen()
 
@@ -423,7 +424,7 @@ test "h gives the master's method for the cloth in hand" {
   var player = Player.with_orders()
   player.press("h" + right)
   expect player.sees("From white: fold 4, dip 2, dip 2. Air each dip.")
-  player.press(each("h", "\ry\r\r"))
+  player.press(each("h", give_up_order))
   expect player.state.mode is :working and not player.sees("From white")
 }
 
@@ -454,7 +455,7 @@ const playing_keys: List<Text> = [
   "z",
   "\t",
   "\r",
-  "\ry\r\r",
+  give_up_order,
   "\x1b",
   "h",
   "p",
@@ -524,13 +525,7 @@ type Turns = List<(Side, Move, u8)> where it.size <= 11
 
 fn Player.take_turn(edit self, held: Side, move: Move, ticks: u8) {
   @press(if held is :left { left } else { right })
-  @press(match move {
-    :hang(depth) => "{depth}"
-    :fold(flap) => "f{flap}"
-    :reverse => "r"
-    :unfold => "u"
-  })
-
+  @press(keys_for_move(move))
   @skip(100ms * ticks)
 }
 
@@ -659,7 +654,7 @@ test "the shades can be told apart on the banner, a card, the unfolded cloth and
   // A shade looks the same wherever it's compared. Dala hill wants 0 to 4 on its strips a to e.
   player.press("\r")
   card = player.cells()
-  player.press("\ry\r")
+  player.press(sell_anyway + "\r")
   unfolded = player.cells()
   player.press("\r")
   takings = player.cells()
@@ -718,7 +713,7 @@ test "no letter or number is lost in its background" {
 test "every screen of a week is legible, and has room to say that a save failed" {
   var player = Player.new(App.new_week(7), each(palettes))
   player.state.note_save(has_failed: true)
-  whole_day = "\ry\r\r".repeat(10)
+  whole_day = give_up_orders(10)
   for keys in ["", "\rh4", "x", "y\ry", "\r" + whole_day, "n{whole_day}".repeat(4), "n"] {
     player.press(keys)
     player.skip(3s)
@@ -835,7 +830,7 @@ test "with 256 colors, a cloth keeps its shades as it's let down, and the title 
   expect player.cells()[2][40].style.background == samples[5].style.color
 
   // The rows above the roll hang flat. The left cloth's strips a to c are white.
-  player.press("\r\ry")
+  player.press("\r" + sell_anyway)
   for roll in 0..16 {
     cells = player.cells()
     expect cells[4 + roll][41].char == '≡'

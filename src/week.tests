@@ -4,12 +4,11 @@ import ./afternoon { Job }
 import ./app { App, Command }
 import ./cloth { Cloth }
 import ./helpers/player { Player }
+import ./helpers/typing { give_up_order, give_up_orders, see_customer_off, sell_anyway }
 import ./orders { Order }
 import ./saved
 
 const no_way = "No dips can make this cloth exact, if each is aired before the next."
-
-fn Player.give_up_day(edit self) { @press("\ry\r\r".repeat(10)) }
 
 test "a week of white cloths ends on a ledger, where only q works" {
   var player = Player.in_week_7()
@@ -20,7 +19,7 @@ test "a week of white cloths ends on a ledger, where only q works" {
       expect player.sees(": {i + 1} dips") and player.sees("pays {20 * (i + 1)}")
     }
 
-    player.give_up_day()
+    player.press(give_up_orders(10))
     expect player.sees("You earned 0 of {worth} cowries.")
     expect player.sees("You spent 0, and your purse is 20.")
     expect player.sees("The pit has waited five hundred years.")
@@ -47,7 +46,7 @@ test "a week of white cloths ends on a ledger, where only q works" {
 test "the purse gains every payment, even at sunset, and carries over" {
   var player = Player.in_week_7()
   player.dip(5)
-  player.press("\ry\r\r\t")
+  player.press(sell_anyway + see_customer_off + "\t")
   expect player.purse() == 28
   player.dip(8)
   player.dip(3)
@@ -153,9 +152,9 @@ test "a cloth that more soaking saves isn't still called spoiled, and its way is
 
 test "advice can take the last cowry, and is then refused with its cost" {
   var player = Player.in_week_7()
-  player.press("h\th\ry\r\rh\ry\r\rh")
+  player.press("h\th{give_up_order}h{give_up_order}h")
   expect player.purse() == 0 and player.advised_keys() is not none
-  player.press("\ry\r\rh")
+  player.press(give_up_order + "h")
   expect player.purse() == 0
     and player.message() == "That costs 8 cowries, and you can't afford it."
   player.press("\thh")
@@ -175,7 +174,7 @@ fn Player.follow_advice_all_day(edit self) -> List<(Text, Duration)> {
       (keys, 3s)
     } else {
       expect @message() == "This cloth needs no more dips."
-      ("\r\r\r", 0s)
+      ("\r" + see_customer_off, 0s)
     }
 
     @take_step(step)
@@ -372,7 +371,7 @@ test "a sale at sunset needs saving, though no key was pressed" {
 
 test "nothing can be bought for an empty rope" {
   var player = Player.in_week_7()
-  player.press("\ry\r\r".repeat(9) + "\t" + each("h", "x"))
+  player.press(give_up_orders(9) + "\t" + each("h", "x"))
   expect player.message() == "There's no cloth on this rope." and player.purse() == 20
 }
 
@@ -388,7 +387,7 @@ test "without a week the hint is free, and x means nothing" {
 
 test "the instructions explain the week, as well as the dyeing" {
   var player = Player.in_week_7()
-  player.give_up_day()
+  player.press(give_up_orders(10))
   player.press("np")
   for words in [
     "on day 2 of 5.",
@@ -423,7 +422,7 @@ fn Player.play(edit self, input: Input, check: fn(edit Player, App, Str)) {
     :key(index) => [(playing_keys[index..index + 1], 0s)]
     :wait(ticks) => [("", 100ms * ticks)]
     :follow_advice => [(@advised_keys() else "h", 3s), (" ", 5s)]
-    :give_up_day => [("\ry\r\r".repeat(10) + "n", 0s)]
+    :give_up_day => [(give_up_orders(10) + "n", 0s)]
     :wait_for_sunset => [("", 5m)]
     :replace_cloth => [("1", 3s), ("xy", 0s)]
   }

@@ -4,6 +4,7 @@ import server/scenarios {
   HostProcess, becomes_true, main_host, power_loss, read_file_bytes, remove_file, set_disk_fault,
   start_command, wait, write_file,
 }
+import ./helpers/typing { give_up_order, give_up_orders, sell_anyway }
 import ./main as program
 import ./saved { SavedWeek }
 
@@ -137,7 +138,7 @@ test "a week is saved when it begins, and at each purchase, pause, sale and new 
     expect on_disk()?.day.strips_in_dye() == 3
     for day in 1..=5 {
       expect on_disk()?.week.day_number() == day
-      press(game, "\ry\r\r".repeat(10), "The pile is done")
+      press(game, give_up_orders(10), "The pile is done")
       expect on_disk()?.day.sales.size == 10
       press(game, "n", if day < 5 { "Day {day + 1} of 5" } else { "The ledger" })
     }
@@ -230,7 +231,11 @@ test "play goes on after a failed save, and the screen says so until one succeed
     game = start_at_pit()
     set_disk_fault(each(scenarios.DiskFault.full, :error, :error_after(1)))
     press(game, "h", "Couldn't save")
-    for (keys, expected) in [("4", "4 of 8"), ("p", "The sun waits"), ("\r\ry", "Your cloth")] {
+    for (keys, expected) in [
+      ("4", "4 of 8"),
+      ("p", "The sun waits"),
+      ("\r" + sell_anyway, "Your cloth"),
+    ] {
       press(game, keys, expected)
       expect screen_of(game).contains("Couldn't save")
     }
@@ -284,7 +289,7 @@ test "whatever fails during a save, the week reopens from before it or after" wi
 test "without --week, nothing is saved" with scenarios {
   on_machine(() => {
     game = start_at_pit("--seed 7")
-    game.type_text("h\ry\r\rqq")
+    game.type_text("h{give_up_order}qq")
     expect game.wait_for_exit(1s) == 0 and all_files().is_empty()
   })
 }
