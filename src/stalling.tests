@@ -1,10 +1,10 @@
 // Runs whole games on a simulated machine, with a terminal that can stop taking output.
 import system { Stdout }
 import tasks
-import server/scenarios { HostProcess, read_file_bytes, start_command, wait }
+import server/scenarios { HostProcess, wait }
 import ./app { App }
+import ./helpers/machine { on_disk, start_game }
 import ./main as program
-import ./saved { SavedWeek }
 
 // `room` is how many more bytes the terminal will take, or none if it isn't stalled.
 type Buffer { room: Size? = none }
@@ -61,10 +61,9 @@ fn main() -> u8 {
   with Stdout = StallingOutput {} { program.main() }
 }
 
-fn on_machine(scene: fn(HostProcess)) {
-  scenarios.run(main, autostart: false, () => {
-    scene(start_command("--week week --seed 7", has_terminal: true))
-  })
+// Starts a new week 7 on a terminal that `Line` can stall.
+fn with_stallable_game(scene: fn(HostProcess)) {
+  scenarios.run(main, autostart: false, () => scene(start_game("--week week --seed 7")))
 }
 
 // A key that handles a cloth, and then some ticks.
@@ -104,10 +103,6 @@ fn play(game: HostProcess, turns: Turns) -> App {
   model
 }
 
-fn on_disk() -> SavedWeek {
-  saved.decode(read_file_bytes("week") else []) else panic("no week")
-}
-
 // What else may come between the start of a stall and the signal.
 type Meanwhile = nothing | resize | continue_signal | control_c | control_z
 
@@ -118,7 +113,7 @@ fn check_signal_saves(
   delay: Ticks,
   is_hangup: Bool,
 ) {
-  on_machine(game => {
+  with_stallable_game(game => {
     var model = play(game, turns)
     Line.set_room(room)
     match meanwhile {
@@ -134,7 +129,7 @@ fn check_signal_saves(
     expect game.wait_for_exit(15s) is not none
 
     // The afternoon may have run on until the signal.
-    kept = on_disk()
+    kept = on_disk() else panic("no week")
     ticks_since = kept.day.ticks - model.day.ticks
     expect 0 <= ticks_since <= delay
     for _ in 0..ticks_since { model.tick() }
@@ -169,7 +164,7 @@ test "on any link, keys are obeyed in order, and within two seconds of the after
   spells: Spells,
 ) with scenarios {
   set_time_limit(120s)
-  on_machine(game => {
+  with_stallable_game(game => {
     var model = play(game, turns)
     Line.set_room(room)
     wait(100ms * delay)
@@ -181,7 +176,7 @@ test "on any link, keys are obeyed in order, and within two seconds of the after
 
     Line.set_room(none)
     wait(1s)
-    kept = on_disk()
+    kept = on_disk() else panic("no week")
     ticks_since = kept.day.ticks - model.day.ticks
     expect 0 <= ticks_since <= delay + 20
     for _ in 0..ticks_since { model.tick() }
@@ -192,7 +187,7 @@ test "on any link, keys are obeyed in order, and within two seconds of the after
 
 test "the afternoon waits out a stall, goes on by itself, and never makes up the time"
     with scenarios {
-  on_machine(game => {
+  with_stallable_game(game => {
     _ = play(game, [(1, 11)])
     Line.set_room(each(0, 40))
     wait(20s)
@@ -202,6 +197,6 @@ test "the afternoon waits out a stall, goes on by itself, and never makes up the
     wait(1s)
 
     // The twelfth tick moves the card's gauge, so its frame is the one that's kept waiting.
-    expect on_disk().day.ticks == 12 + 30
+    expect on_disk()?.day.ticks == 12 + 30
   })
 }

@@ -1,63 +1,13 @@
 // These run whole games side by side on a simulated machine, with a week in the file `week`.
-import extra/tui
 import server/scenarios {
-  HostProcess, becomes_true, main_host, power_loss, read_file_bytes, remove_file, set_disk_fault,
-  start_command, wait, write_file,
+  HostProcess, main_host, power_loss, read_file_bytes, remove_file, set_disk_fault, wait,
+  write_file,
+}
+import ./helpers/machine {
+  all_files, dip, kill_game, on_disk, on_machine, press, screen_of, start_at_pit, start_game,
+  start_on,
 }
 import ./helpers/typing { give_up_order, give_up_orders, sell_anyway }
-import ./main as program
-import ./saved { SavedWeek }
-
-fn on_machine(scene: fn()) { scenarios.run(program.main, autostart: false, scene) }
-
-fn screen_of(game: HostProcess) -> Text {
-  var pane = tui.Pane.new(80, 24, 0)
-  _ = pane.push(game.terminal_output().bytes)
-  pane.frame(0).text()
-}
-
-fn press(game: HostProcess, keys: Str, expected: Str) {
-  game.type_text(keys)
-  wait(50ms)
-  expect becomes_true(1s, () => screen_of(game).contains(expected))
-}
-
-fn start_game(arguments: Str = "--week week") -> HostProcess {
-  start_command(arguments, has_terminal: true)
-}
-
-fn start_on(expected: Str, arguments: Str = "--week week") -> HostProcess {
-  game = start_game(arguments)
-  press(game, "", expected)
-  game
-}
-
-fn start_at_pit(arguments: Str = "--week week --seed 7") -> HostProcess {
-  game = start_on("The sun waits", arguments)
-  press(game, "\r", "strips in the dye")
-  game
-}
-
-fn dip(game: HostProcess, depth: Int) {
-  game.type_text("{depth}")
-  wait(3100ms)
-  game.type_text(" ")
-  wait(5100ms)
-}
-
-fn kill_game(game: HostProcess) {
-  game.signal(:kill)
-  expect game.wait_for_exit(1s) is not none
-}
-
-fn on_disk() -> SavedWeek? { saved.decode(try read_file_bytes("week")) }
-
-// The fake disk also lists files that are open but have no name any more, after a zero byte.
-fn all_files() -> Map<Text, List<u8>> {
-  var files = main_host().edit_disk(disk => copy disk.files)
-  files.retain((name, _) => name[0] != 0)
-  files
-}
 
 fn expect_refused(arguments: Str, reason: Str) {
   before = all_files()
