@@ -138,18 +138,18 @@ test "the key help and the instructions mention z" {
 }
 
 // Each is a key, and then some ticks. They're all over before sunset.
-type Turns = List<(KeyIndex, Ticks)> where it.size <= 50
-type Ticks = Int where 0 <= it <= 50
-type KeyIndex = Int where 0 <= it < handling_keys.size
+type TurnsWithZ = List<(KeyOrZ, TicksAfterKey)> where it.size <= 50
+type TicksAfterKey = Int where 0 <= it <= 50
+type KeyOrZ = Int where 0 <= it < keys_with_z.size
 
-const handling_keys = "1258 ffru\tzzz"
+const keys_with_z = "1258 ffru\tzzz"
 
 test "after any handling, z brings back the last picture of the cloth that was different" (
-  turns: Turns,
+  turns: TurnsWithZ,
 ) {
   var player = Player.in_pile_7(), earlier: List<Text?> = [none, none]
   for (index, ticks) in turns {
-    (key, side) = (handling_keys[index..index + 1], player.state.side)
+    (key, side) = (keys_with_z[index..index + 1], player.state.side)
     (held, beside) = (player.hanging(side), player.hanging(side.other()))
     player.press(key)
     now = player.hanging(side)

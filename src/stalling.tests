@@ -2,7 +2,7 @@
 import system { Stdout }
 import tasks
 import server/scenarios { HostProcess, wait }
-import ./app { App }
+import ./app { App, Command }
 import ./helpers/machine { on_disk, start_game }
 import ./main as program
 
@@ -66,35 +66,33 @@ fn with_stallable_game(scene: fn(HostProcess)) {
   scenarios.run(main, autostart: false, () => scene(start_game("--week week --seed 7")))
 }
 
-// A key that handles a cloth, and then some ticks.
-type Turns = List<(KeyIndex, Ticks)> where it.size <= 6
+// A key that handles a cloth, and the command that the model is given for it.
+table Handling | key: Str | command: Command {
+  dip_at_2     | "2"      | :number(2)
+  dip_at_5     | "5"      | :number(5)
+  dip_at_8     | "8"      | :number(8)
+  lift         | " "      | :number(0)
+  reverse      | "r"      | :reverse
+  unfold       | "u"      | :unfold
+  take_back    | "z"      | :take_back
+  switch       | "\t"     | :switch
+}
+
+// What's played before the terminal stalls. Each turn is a key, and then some ticks.
+type Opening = List<(Handling, Ticks)> where it.size <= 6
 type Ticks = Int where 0 <= it <= 35
-type KeyIndex = Int where 0 <= it < handling_keys.size
 
-const handling_keys = "258 ruz\t"
-
-const handling_commands: List<app.Command> = [
-  :number(2),
-  :number(5),
-  :number(8),
-  :number(0),
-  :reverse,
-  :unfold,
-  :take_back,
-  :switch,
-]
-
-// Plays the turns in a new week, and returns what the rules make of them.
-fn play(game: HostProcess, turns: Turns) -> App {
+// Plays the opening in a new week, and returns what the rules make of them.
+fn play(game: HostProcess, opening: Opening) -> App {
   var model = App.new_week(7)
   model.handle(:confirm)
 
   // Keys come halfway between two beats.
   wait(50ms)
   game.type_text("\r")
-  for (index, ticks) in turns {
-    game.type_text(handling_keys[index..index + 1])
-    model.handle(handling_commands[index])
+  for (handling, ticks) in opening {
+    game.type_text(handling.key)
+    model.handle(handling.command)
     wait(100ms * ticks)
     for _ in 0..ticks { model.tick() }
   }
@@ -107,14 +105,14 @@ fn play(game: HostProcess, turns: Turns) -> App {
 type Meanwhile = nothing | resize | continue_signal | control_c | control_z
 
 fn check_signal_saves(
-  turns: Turns,
+  opening: Opening,
   room: u16,
   meanwhile: Meanwhile,
   delay: Ticks,
   is_hangup: Bool,
 ) {
   with_stallable_game(game => {
-    var model = play(game, turns)
+    var model = play(game, opening)
     Line.set_room(room)
     match meanwhile {
       :nothing => {}
@@ -138,37 +136,43 @@ fn check_signal_saves(
 }
 
 test "after any play, a signal saves the week as it stands, wherever the terminal has stalled" (
-  turns: Turns,
+  opening: Opening,
   room: u16,
   meanwhile: Meanwhile,
   delay: Ticks,
   is_hangup: Bool,
 ) with scenarios {
   set_time_limit(120s)
-  check_signal_saves(turns, room, meanwhile, delay, is_hangup)
+  check_signal_saves(opening, room, meanwhile, delay, is_hangup)
 }
 
 test "a signal saves the week, whatever else has happened during the stall" with scenarios {
-  check_signal_saves([(1, 1)], each(0, 10, 40), each(Meanwhile.all), each(0, 10), is_hangup: false)
+  check_signal_saves(
+    [(:dip_at_5, 1)],
+    each(0, 10, 40),
+    each(Meanwhile.all),
+    each(0, 10),
+    is_hangup: false,
+  )
 }
 
 // In each spell, the terminal takes some bytes and then none for some ticks, as a slow link does.
 type Spells = List<(u16, Ticks)> where it.size <= 4
-type Keys = List<KeyIndex> where it.size <= 4
+type KeysInStall = List<Handling> where it.size <= 4
 
 test "on any link, keys are obeyed in order, and within two seconds of the afternoon" (
-  turns: Turns,
+  opening: Opening,
   room: u16,
   delay: Ticks,
-  keys: Keys,
+  keys: KeysInStall,
   spells: Spells,
 ) with scenarios {
   set_time_limit(120s)
   with_stallable_game(game => {
-    var model = play(game, turns)
+    var model = play(game, opening)
     Line.set_room(room)
     wait(100ms * delay)
-    game.type_text(keys.map(index => Text(handling_keys[index..index + 1])).join("") + "p")
+    game.type_text(keys.map(handling => Text(handling.key)).join("") + "p")
     for (taken, ticks) in spells {
       wait(100ms * ticks)
       Line.set_room(taken)
@@ -180,7 +184,7 @@ test "on any link, keys are obeyed in order, and within two seconds of the after
     ticks_since = kept.day.ticks - model.day.ticks
     expect 0 <= ticks_since <= delay + 20
     for _ in 0..ticks_since { model.tick() }
-    for index in keys { model.handle(handling_commands[index]) }
+    for handling in keys { model.handle(handling.command) }
     expect kept == model.to_saved()
   })
 }
@@ -188,7 +192,7 @@ test "on any link, keys are obeyed in order, and within two seconds of the after
 test "the afternoon waits out a stall, goes on by itself, and never makes up the time"
     with scenarios {
   with_stallable_game(game => {
-    _ = play(game, [(1, 11)])
+    _ = play(game, [(:dip_at_5, 11)])
     Line.set_room(each(0, 40))
     wait(20s)
     Line.set_room(none)

@@ -2,12 +2,12 @@ import ./dips
 import ./helpers/cloths { after_moves, aired, moved, soaked }
 import ./helpers/looks { Cell, gets_clearly_darker, on_xterm }
 import ./helpers/player { Player, card_line, letters_on }
+import ./helpers/random_play { AfternoonInput, RopeTurns, afternoon_keys }
 import ./helpers/typing {
   down, give_up_order, give_up_orders, keys_for_move, left, right, see_customer_off, sell_anyway,
   up,
 }
 import ./orders { Order }
-import ./patterns { Pattern }
 
 test "the arrows and the digits set the depth, and Space lifts the cloth" {
   var player = Player.with_orders()
@@ -436,49 +436,15 @@ test "every order's name and hint fit on the screen" {
   expect player.sees(hint(pattern))
 }
 
-// Keys that matter, and time, so that random play gets somewhere.
-type Input = key(KeyIndex) | wait(u8)
-type KeyIndex = Int where 0 <= it < playing_keys.size
-
-const playing_keys: List<Text> = [
-  "1",
-  "2",
-  "4",
-  "8",
-  " ",
-  "f",
-  "ff",
-  "f1",
-  "f7",
-  "r",
-  "u",
-  "z",
-  "\t",
-  "\r",
-  give_up_order,
-  "\x1b",
-  "h",
-  "p",
-  up,
-  down,
-]
-
-fn Player.play(edit self, input: Input) {
-  match input {
-    :key(index) => @press(playing_keys[index])
-    :wait(ticks) => @skip(100ms * ticks)
-  }
-}
-
 test "no play breaks the screen, or shows a customer a lighter cloth" (
   seed: u32,
-  inputs: List<Input>,
+  inputs: List<AfternoonInput>,
 ) {
   var player = Player.at_pit(App.new(seed))
   player.skip(each(0s, 280s))
   for input in inputs {
     before = player.state.day
-    player.play(input)
+    input.play(edit player)
     now = player.state.day
     for job in Side.all.filter_map(side => before.job(side)) {
       hanging = Side.all.filter_map(side => now.job(side)).filter(other => other.order == job.order)
@@ -494,16 +460,16 @@ test "no play breaks the screen, or shows a customer a lighter cloth" (
 type SmallSize = (u8, u8) where it.0 < 80 or it.1 < 24
 
 test "after any play, a small terminal obeys q as a full one does, and no other key" (
-  inputs: List<Input>,
+  inputs: List<AfternoonInput>,
   size: SmallSize,
 ) {
   var full = Player.with_orders()
   full.skip(each(0s, 280s))
-  for input in inputs { full.play(input) }
+  for input in inputs { input.play(edit full) }
 
   var small = copy full
   small.resize((size.0, size.1))
-  small.press(playing_keys.join("") + "n?" + left + right)
+  small.press(afternoon_keys.join("") + "n?" + left + right)
   small.wait(1s)
   expect small.state == full.state
 
@@ -520,19 +486,10 @@ test "after any play, a small terminal obeys q as a full one does, and no other 
   }
 }
 
-// Each is a move on one rope, and then some ticks. Eleven of them are over before sunset.
-type Turns = List<(Side, Move, u8)> where it.size <= 11
-
-fn Player.take_turn(edit self, held: Side, move: Move, ticks: u8) {
-  @press(if held is :left { left } else { right })
-  @press(keys_for_move(move))
-  @skip(100ms * ticks)
-}
-
-test "the screen shows both cloths as they are, however they're folded" (turns: Turns) {
+test "the screen shows both cloths as they are, however they're folded" (turns: RopeTurns) {
   var player = Player.with_orders([:durbar, :night_market])
-  for (held, move, ticks) in turns {
-    player.take_turn(held, move, ticks)
+  for turn in turns {
+    turn.play(edit player)
     screen = player.screen()
     var below_surface = 0
     for side in Side.all {
@@ -796,11 +753,11 @@ test "with 256 colors, a steeped strip is a darker green" {
   expect player.strip_cells() == banner_cells([1, 1, 1, 1, 2, 2, 2, 2])
 }
 
-test "with 256 colors, a strip is green or its own shade, wherever it hangs" (turns: Turns) {
+test "with 256 colors, a strip is green or its own shade, wherever it hangs" (turns: RopeTurns) {
   samples = banner_cells(shades)
   var player = Player.with_five_blues()
-  for (held, move, ticks) in turns {
-    player.take_turn(held, move, ticks)
+  for turn in turns {
+    turn.play(edit player)
     if player.state.day.is_sunset() { return }
     cells = player.cells()
     for (side, pit_start, card_start) in [(Side.left, 24, 0), (Side.right, 40, 57)] {

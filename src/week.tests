@@ -4,6 +4,7 @@ import ./afternoon { Job }
 import ./app { App, Command }
 import ./cloth { Cloth }
 import ./helpers/player { Player }
+import ./helpers/random_play { WeekInputs }
 import ./helpers/typing { give_up_order, give_up_orders, see_customer_off, sell_anyway }
 import ./orders { Order }
 import ./saved
@@ -55,17 +56,6 @@ test "the purse gains every payment, even at sunset, and carries over" {
   expect player.sees("You earned 28 of 400 cowries.") and player.sees("your purse is 48.")
   player.press("n")
   expect player.sees("Day 2 of 5") and player.sees("1:00 pm") and player.purse() == 48
-}
-
-// The keys for the next dip, as they're read from the screen.
-fn Player.advised_keys(edit self) -> Text? {
-  (try @message().cut_text("Next: ").1)
-    .replace("unfold, ", "u")
-    .replace("reverse, ", "r")
-    .replace("fold ", "f")
-    .replace(", ", "")
-    .replace("dip at ", "")
-    .replace(".", "")
 }
 
 fn Player.follow_advice(edit self) {
@@ -402,53 +392,13 @@ test "the instructions explain the week, as well as the dyeing" {
   }
 }
 
-// Keys that matter, and time, so that random play gets somewhere.
-type Input =
-  | key(KeyIndex)
-  | wait(u8)
-  | follow_advice
-  | give_up_day
-  | wait_for_sunset
-  | replace_cloth
-
-type KeyIndex = Int where 0 <= it < playing_keys.size
-
-const playing_keys = "1248 fruz\t\r\x1bhxypn"
-
-// Calls `check` after each key or wait, with the state from before it, and the key if there was
-// one.
-fn Player.play(edit self, input: Input, check: fn(edit Player, App, Str)) {
-  steps: List<(Text, Duration)> = match input {
-    :key(index) => [(playing_keys[index..index + 1], 0s)]
-    :wait(ticks) => [("", 100ms * ticks)]
-    :follow_advice => [(@advised_keys() else "h", 3s), (" ", 5s)]
-    :give_up_day => [(give_up_orders(10) + "n", 0s)]
-    :wait_for_sunset => [("", 5m)]
-    :replace_cloth => [("1", 3s), ("xy", 0s)]
-  }
-
-  for (keys, time) in steps {
-    for key in keys.chars {
-      before = @state
-      @press("{key}")
-      check(edit self, before, "{key}")
-    }
-
-    before = @state
-    @skip(time)
-    check(edit self, before, "")
-  }
-}
-
-type Inputs = List<Input> where it.size <= 40
-
 test "after any play, the purse and the advice on the screen match an account kept by hand" (
-  inputs: Inputs,
+  inputs: WeekInputs,
 ) {
   set_time_limit(120s)
   var playing = Player.in_week_7(), purse = 20, paid_for = List<Order>()
   for input in inputs {
-    playing.play(input, (edit player, before, key) => {
+    input.play(edit playing, (edit player, before, key) => {
       sales = player.state.day.sales
       if sales.size > before.day.sales.size { purse += sales[sales.size - 1].payment() }
       if before.mode is :discarding and key == "y" { purse -= 10 }
@@ -468,11 +418,14 @@ test "after any play, the purse and the advice on the screen match an account ke
   }
 }
 
-test "after any play, stopping and reopening is the same as pausing" (seed: u32, inputs: Inputs) {
+test "after any play, stopping and reopening is the same as pausing" (
+  seed: u32,
+  inputs: WeekInputs,
+) {
   set_time_limit(120s)
   var playing = Player.at_pit(App.new_week(seed))
   for input in inputs {
-    playing.play(input, (edit player, _, _) => {
+    input.play(edit playing, (edit player, _, _) => {
       var paused = copy player.state
       if paused.mode is not :reading(_) { paused.handle(:pause) }
       contents = saved.encode(player.state.to_saved() else panic("it isn't a week"))

@@ -90,6 +90,17 @@ pub fn Player.row(edit self, row: Int) -> Text { @screen().lines()[row].words().
 // The line that has the advice, a question or a refusal.
 pub fn Player.message(edit self) -> Text { @row(21) }
 
+// The keys for the next dip, as they're read from the screen.
+pub fn Player.advised_keys(edit self) -> Text? {
+  (try @message().cut_text("Next: ").1)
+    .replace("unfold, ", "u")
+    .replace("reverse, ", "r")
+    .replace("fold ", "f")
+    .replace(", ", "")
+    .replace("dip at ", "")
+    .replace(".", "")
+}
+
 // The purse, as the pit's screen shows it.
 pub fn Player.purse(edit self) -> Int? { (try @row(0).cut_text("purse ").1).cut(' ').0.to_int() }
 
