@@ -9,31 +9,6 @@ import ./helpers/typing {
 }
 import ./orders { Order }
 
-test "the arrows and the digits set the depth, and Space lifts the cloth" {
-  var player = Player.with_orders()
-  expect player.letters_on(3) == "a" and player.letters_on(10) == "h"
-  player.press(down + down + down + up)
-  expect player.letters_on(12) == "h" and player.sees("2 of 8 strips")
-  player.press("8" + down)
-  expect player.letters_on(11) == "a" and player.letters_on(18) == "h"
-  player.press(" " + up)
-  expect player.sees("0 of 8 strips") and player.state.refusal is none
-}
-
-test "r turns the cloth over" {
-  var player = Player.with_orders()
-  player.press("3r")
-  expect player.letters_on(3) == "h" and player.letters_on(10) == "a"
-}
-
-test "the screen says why the second cloth won't go in, until the next key" {
-  var player = Player.with_orders()
-  player.press("6" + right + "3")
-  expect player.sees("no room in the pit")
-  player.press("2")
-  expect player.sees("8 of 8 strips") and not player.sees("no room")
-}
-
 test "the afternoon waits while the terminal is too small" {
   var player = Player.with_orders()
   player.wait(1s)
@@ -112,85 +87,6 @@ test "a screen of any size can be drawn" (columns: u8, rows: u8) {
   _ = player.screen()
 }
 
-test "f twice folds the cloth in half, and u shakes it out" {
-  var player = Player.with_orders()
-  player.press("8ff")
-  expect player.letters_on(7) == "ah" and player.letters_on(10) == "de"
-  player.press("ff1")
-  expect player.letters_on(10) == "adeh" and player.letters_on(11) == "bcfg"
-  player.press("ru")
-  for index in 0..8 {
-    expect player.letters_on(3 + index) == paint.strip_letter(index)
-  }
-}
-
-test "the crease is chosen by the arrows or by its number" {
-  var player = Player.with_orders()
-  player.press(each("f2", "f" + down + down + "\r", "f" + down.repeat(9) + up + "f"))
-  expect player.letters_on(10) == "fg" and player.state.mode is :working
-}
-
-test "another key leaves the cloth unfolded" {
-  var player = Player.with_orders()
-  player.press("f" + each("\x1b", " ", right))
-  expect player.letters_on(10) == "h" and player.state.mode is :working
-}
-
-test "all eight layers of the tightest bundle can be seen, and it folds no further" {
-  var player = Player.with_orders()
-  player.press("f4f2f1f")
-  expect player.letters_on(10) == "abcdefgh" and player.sees("too short")
-}
-
-test "a card follows a strip through its soaking and its airing" {
-  var player = Player.with_orders()
-  expect player.sees("Amina: Wet hem") and player.sees("Amina: River")
-  expect player.card_line(0) == "a 0 0 ✓" and player.card_line(7) == "h 1 0 1 dip"
-  player.press("5")
-  player.wait(2s)
-  expect player.card_line(7) == "h 1 0 soak ■■■··"
-  player.wait(1s)
-  expect player.card_line(7) == "h 1 0 lift"
-  player.press(" ")
-  player.wait(1s)
-  expect player.card_line(7) == "h 1 0 air  ■····"
-  player.wait(4s)
-  expect player.card_line(7) == "h 1 1 ✓" and player.card_line(3) == "d 0 1 too dark"
-}
-
-test "a lift that's quicker than a tick still starts the soaking again" {
-  var player = Player.with_orders()
-  player.press("4")
-  player.wait(2s)
-  player.press(" ")
-  expect player.card_line(7) == "h 1 0 1 dip"
-  player.session.advance(50ms)
-  player.press("4")
-  player.wait(2900ms)
-  expect player.card_line(7) == "h 1 0 soak ■■■■·"
-  player.wait(100ms)
-  expect player.card_line(7) == "h 1 0 lift"
-}
-
-test "a card warns before a forgotten cloth takes up a second shade" {
-  var player = Player.with_orders()
-  player.press("1")
-  player.wait(12s)
-  expect player.card_line(7) == "h 1 0 lift! 3s"
-  player.wait(3s)
-  expect player.card_line(7) == "h 1 0 steeped +2"
-}
-
-test "a card doesn't ask for a soaking that a strip already has" {
-  (first_dip, advice) = each((3s, "lift"), (15s, "steeped +2"))
-  var player = Player.with_orders()
-  player.press("1")
-  player.skip(first_dip)
-  player.press(" 1")
-  player.skip(1s)
-  expect player.card_line(7) == "h 1 0 {advice}"
-}
-
 test "a second of play is a minute of the afternoon" {
   var player = Player.with_orders()
   expect player.sees("1:00 pm") and player.sees("1 more in the pile")
@@ -228,12 +124,6 @@ test "the screen stops calling a cloth green once it has aired" {
   expect player.sees("still green")
   player.wait(100ms)
   expect not player.sees("still green") and player.sees("From white")
-}
-
-test "a flat cloth isn't called folded when a crease is refused" {
-  var player = Player.with_orders()
-  player.press("f8")
-  expect player.sees("The cloth is too short for that.")
 }
 
 test "a cloth that isn't right goes only after y" {
@@ -389,16 +279,6 @@ test "a customer waits through a pause, by day or after sunset" {
   expect player.sees("Amina pays 0 of 20") and player.state.day.sales.size == 1
 }
 
-test "an empty rope says so, and q quits once the day is done" {
-  var player = Player.with_orders([:wet_hem])
-  player.press(right + each("4", "f", "r", "u", "z", "\r", up, down))
-  expect player.sees("There's no cloth on this rope.")
-  player.press(left + give_up_order)
-  expect player.sees("The pile is done") and not player.session.has_quit()
-  player.press("q")
-  expect player.session.has_quit()
-}
-
 test "a key that means nothing changes nothing" {
   var player = Player.with_orders()
   player.press(each("4", "f", "\r", "p"))
@@ -434,27 +314,6 @@ test "every order's name and hint fit on the screen" {
   player.press("h")
   expect player.sees("Danladi: {pattern.title}")
   expect player.sees(hint(pattern))
-}
-
-test "no play breaks the screen, or shows a customer a lighter cloth" (
-  seed: u32,
-  inputs: List<AfternoonInput>,
-) {
-  var player = Player.at_pit(App.new(seed))
-  player.skip(each(0s, 280s))
-  for input in inputs {
-    before = player.state.day
-    input.play(edit player)
-    now = player.state.day
-    for job in Side.all.filter_map(side => before.job(side)) {
-      hanging = Side.all.filter_map(side => now.job(side)).filter(other => other.order == job.order)
-      sold = now.sales.filter(sale => sale.order == job.order)
-      found = hanging.map(other => other.cloth.bands()) + sold.map(sale => sale.dyed)
-      [bands] = found else { panic("the order was lost or doubled") }
-
-      for i, shade in job.cloth.bands() { expect bands[i] >= shade }
-    }
-  }
 }
 
 type SmallSize = (u8, u8) where it.0 < 80 or it.1 < 24

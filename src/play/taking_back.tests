@@ -1,5 +1,8 @@
-// These take moves back by the game's keys.
-import ./helpers/player { Player, letters_on }
+// Taking a move back with `z`.
+import ../afternoon { Side }
+import ../cloth { Cloth }
+import ../helpers/player { Player, letters_on }
+import ../helpers/typing { see_customer_off }
 
 const no_move = "There's no move to take back."
 const flat = "a b c d e f g h ~"
@@ -87,7 +90,7 @@ test "z doesn't take back a sale" {
   before = player.state
   player.press("z")
   expect player.state == before and player.sees("for Jummai")
-  player.press("\r\rz")
+  player.press(see_customer_off + "z")
   expect player.sees(no_move) and player.state.day.earned() == 20
 }
 
