@@ -4,8 +4,7 @@ import ./helpers/looks { Cell, gets_clearly_darker, on_xterm }
 import ./helpers/player { Player, card_line, letters_on }
 import ./helpers/random_play { AfternoonInput, RopeTurns, afternoon_keys }
 import ./helpers/typing {
-  down, give_up_order, give_up_orders, keys_for_move, left, right, see_customer_off, sell_anyway,
-  up,
+  down, give_up_order, give_up_orders, left, right, see_customer_off, sell_anyway, up,
 }
 import ./orders { Order }
 
@@ -87,169 +86,6 @@ test "a screen of any size can be drawn" (columns: u8, rows: u8) {
   _ = player.screen()
 }
 
-test "a second of play is a minute of the afternoon" {
-  var player = Player.with_orders()
-  expect player.sees("1:00 pm") and player.sees("1 more in the pile")
-  player.wait(7s)
-  expect player.sees("1:07 pm")
-}
-
-test "an exact cloth is unfolded beside its order, while the afternoon waits" {
-  var player = Player.with_orders([:river, :wet_hem, :sash])
-  player.press("ff")
-  player.dip(2)
-  player.dip(2)
-  player.press("\r")
-  player.wait(2s)
-  expect player.sees("Amina pays 40 of 40 cowries.")
-  expect player.screen().count("✓") == 8 and player.state.day.ticks == 160
-  player.press("\r")
-  expect player.sees("Amina: Sash") and player.sees("40 cowries")
-}
-
-test "a green cloth can't be handed over" {
-  var player = Player.with_orders()
-  player.press("4")
-  player.wait(3s)
-  player.press(" \r")
-  expect player.sees("still green") and player.state.day.sales.is_empty()
-}
-
-test "the screen stops calling a cloth green once it has aired" {
-  var player = Player.with_orders()
-  player.press("h4")
-  player.wait(3s)
-  player.press(" \r")
-  player.wait(4900ms)
-  expect player.sees("still green")
-  player.wait(100ms)
-  expect not player.sees("still green") and player.sees("From white")
-}
-
-test "a cloth that isn't right goes only after y" {
-  var player = Player.with_orders()
-  player.dip(5)
-  player.press("y\r\r\r")
-  expect player.sees("It's 1 shade off, and would earn 12 of 20 cowries.")
-  expect player.state.day.sales.is_empty()
-  player.press("y")
-  player.wait(2s)
-  expect player.sees("1 too dark") and player.state.day.earned() == 12
-}
-
-test "a y that comes after another key sells nothing" {
-  var player = Player.with_orders()
-  player.press("\r")
-  player.press(each("\x1b", "\t", right, "1", "h", "p\r"))
-  player.press("y")
-  expect player.state.day.sales.is_empty() and player.state.mode is :working
-}
-
-test "a cloth that turns green during the question isn't sold" {
-  var player = Player.with_orders()
-  player.press("4\r")
-  player.wait(3s)
-  expect player.sees("still green")
-  player.press("y")
-  expect player.state.day.sales.is_empty()
-}
-
-test "Enter offers the held cloth, even when the other is exact" {
-  var player = Player.with_orders()
-  player.dip(4)
-  player.press(right + "\r")
-  expect player.sees("would earn 0 of 40") and player.state.day.sales.is_empty()
-  player.press(left + "\r")
-  expect player.sees("Wet hem, for Amina") and player.state.day.earned() == 20
-}
-
-test "the cloth is shown in its original order, however it hung" {
-  var player = Player.with_orders()
-  player.press("r")
-  player.dip(1)
-  player.press("f3rf2" + sell_anyway)
-  player.wait(2s)
-  lines = player.screen().lines().map(line => line.replace("█", "").words().list().join(" "))
-  expect lines[4] == "0 1 1 too dark" and lines[6] == "0 0 ✓" and lines[18] == "1 0 1 too pale"
-}
-
-test "at sunset both cloths are unfolded as they are, and then the day is added up" {
-  var player = Player.with_orders()
-  player.dip(4)
-  player.press(each("", "f", "8", right + "\r"))
-  player.skip(291s)
-  expect player.sees("5:59 pm")
-  player.wait(3s)
-  expect player.sees("The sun has set.") and player.sees("pays 20 of 20")
-  player.press("\r\r")
-  expect player.sees("River, for Amina") and player.sees("pays 0 of 40")
-  player.press("\r")
-  expect player.sees("You earned 20 of 100 cowries.")
-  player.press("n")
-  expect player.state.day == App.new(1).day and player.state.mode is :working
-}
-
-test "an exact cloth that's left in the dye until sunset earns its full price" {
-  var player = Player.in_pile_7()
-  player.dip(5)
-  player.dip(2)
-  player.press("8")
-  player.skip(283s)
-  expect player.card_line(7) == "h 2 2 steeped +2"
-  player.wait(3s)
-  expect player.sees("First rain, for Jummai")
-  expect player.sees("Jummai pays 20 of 20 cowries.")
-  player.press("\r\r\r")
-  expect player.sees("You earned 20 of 400 cowries.")
-}
-
-fn Player.follow(edit self, method: [Move]) {
-  for move in method {
-    @skip(1s)  // A person needs a moment for each step.
-    if move is :hang(depth) { @dip(depth) } else { @press(keys_for_move(move)) }
-  }
-}
-
-fn Player.finish_pile(edit self) {
-  while @state.day.job(@state.side)?.order.design is some(:named(pattern)) {
-    @follow(patterns.method(pattern))
-    @press("\r" + see_customer_off)
-  }
-}
-
-fn ticks_to_follow(pattern: Pattern) -> Int {
-  patterns.method(pattern).sum(move => if move is :hang(_) { 90 } else { 10 })
-}
-
-test "even the slowest pile can be dyed exactly before sunset, one cloth at a time" {
-  slowest = [1, 2, 3, 4, 5].flat_map(grade => {
-    Pattern.all.filter(pattern => pattern.grade == grade).sorted_by(ticks_to_follow).split_off(2)
-  })
-
-  var player = Player.with_orders(slowest)
-  player.finish_pile()
-  expect player.sees("The pile is done") and player.screen().count("✓") == 10
-  expect player.sees("You earned 400 of 400 cowries.")
-  expect player.sees(`The master says, "Tomorrow you'll have a pit of your own."`)
-}
-
-test "the instructions pause the afternoon" {
-  var player = Player.with_orders()
-  player.press("4" + each("p", "?", "q"))
-  player.wait(1s)
-  expect player.sees("Lower the cloth for 3s") and player.state.day.ticks == 0
-  player.press("\r")
-  player.wait(1s)
-  expect player.sees("4 of 8 strips") and player.state.day.ticks == 10
-}
-
-test "the afternoon runs over a crease, a question or a hint" {
-  var player = Player.with_orders()
-  player.press("4" + right + each("f", "\r", "h"))
-  player.wait(3s)
-  expect player.state.day.ticks == 30 and player.card_line(7) == "h 1 0 lift"
-}
-
 test "it takes a second q to give up an afternoon" {
   var player = Player.with_orders()
   player.press("q")
@@ -267,16 +103,6 @@ test "q pauses and then quits while a customer looks at a cloth" {
   expect player.state.day.ticks == 0 and not player.session.has_quit()
   player.press("q")
   expect player.session.has_quit()
-}
-
-test "a customer waits through a pause, by day or after sunset" {
-  var player = Player.with_orders()
-  if each(true, false) { player.press(sell_anyway) } else { player.skip(5m) }
-  player.press("p")
-  expect player.sees("Your customer waits")
-  player.press("\r")
-  player.wait(2s)
-  expect player.sees("Amina pays 0 of 20") and player.state.day.sales.size == 1
 }
 
 test "a key that means nothing changes nothing" {

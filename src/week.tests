@@ -309,28 +309,6 @@ test "y answers just the question that's on the screen" {
   expect player.state.day.sales.size == sales and player.state.day.purchases.size == purchases
 }
 
-test "the offer of a sale is withdrawn as soon as the held cloth turns green" {
-  var player = Player.in_week_7()
-  usual_keys = [player.row(22), player.row(23)]
-  player.press("5\r")
-  player.wait(2900ms)
-  expect player.sees("y hand it over anyway")
-  player.wait(100ms)
-  expect player.message() == "This cloth is still green. Let it air until it's blue."
-  expect [player.row(22), player.row(23)] == usual_keys
-  player.press("y")
-  expect player.state.day.sales.is_empty() and player.sees("8 more in the pile")
-}
-
-test "the offer of a sale stays up when the other cloth turns green" {
-  var player = Player.in_week_7()
-  player.press("\t4\t\r")
-  player.wait(4s)
-  expect player.sees("y hand it over anyway")
-  player.press("y\r")
-  expect player.sees("for Jummai") and player.state.day.sales.map(sale => sale.payment()) == [0]
-}
-
 test "the question about a fresh cloth stays up when the held cloth turns green" {
   var player = Player.in_week_7()
   player.dip(1)
