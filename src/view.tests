@@ -1,16 +1,7 @@
 import ./dips
 import ./helpers/cloths { after_moves, aired, moved, soaked }
 import ./helpers/player { Player }
-import ./helpers/typing { give_up_order, right }
 import ./orders { Order }
-
-test "h gives the master's method for the cloth in hand" {
-  var player = Player.with_orders()
-  player.press("h" + right)
-  expect player.sees("From white: fold 4, dip 2, dip 2. Air each dip.")
-  player.press(each("h", give_up_order))
-  expect player.state.mode is :working and not player.sees("From white")
-}
 
 test "every order's name and hint fit on the screen" {
   pattern = each(Pattern.all)

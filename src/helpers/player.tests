@@ -9,6 +9,9 @@ import ../patterns { Pattern }
 import ../view { show }
 import ./looks { Cell }
 
+// What `Player.message` is when the advice gives up on a cloth.
+pub const no_way = "No dips can make this cloth exact, if each is aired before the next."
+
 pub data Player { state: App, session: ui.Session, palette: ColorSupport }
 
 // Starts on the instructions, as the game does.
