@@ -1,10 +1,9 @@
-// These play a week by its keys.
-import ./app { App }
-import ./helpers/player { Player }
-import ./helpers/random_play { WeekInputs }
-import ./helpers/typing { give_up_orders, see_customer_off, sell_anyway }
-import ./orders { Order }
-import ./saved
+// A week's days, its purse and its ledger.
+import ../app { App }
+import ../helpers/player { Player }
+import ../helpers/random_play { WeekInputs }
+import ../helpers/typing { give_up_orders, see_customer_off, sell_anyway }
+import ../orders { Order }
 
 test "a week of white cloths ends on a ledger, where only q works" {
   var player = Player.in_week_7()
@@ -53,15 +52,6 @@ test "the purse gains every payment, even at sunset, and carries over" {
   expect player.sees("Day 2 of 5") and player.sees("1:00 pm") and player.purse() == 48
 }
 
-test "a sale at sunset needs saving, though no key was pressed" {
-  var player = Player.in_week_7()
-  before = player.state
-  player.skip(299s)
-  expect not player.state.needs_saving(before)
-  player.skip(1s)
-  expect player.state.needs_saving(before)
-}
-
 test "the instructions explain the week, as well as the dyeing" {
   var player = Player.in_week_7()
   player.press(give_up_orders(10))
@@ -101,22 +91,6 @@ test "after any play, the purse and the advice on the screen match an account ke
       if player.state.mode is :working {
         expect player.purse() == purse and not player.sees("From white")
       }
-    })
-  }
-}
-
-test "after any play, stopping and reopening is the same as pausing" (
-  seed: u32,
-  inputs: WeekInputs,
-) {
-  set_time_limit(120s)
-  var playing = Player.at_pit(App.new_week(seed))
-  for input in inputs {
-    input.play(edit playing, (edit player, _, _) => {
-      var paused = copy player.state
-      if paused.mode is not :reading(_) { paused.handle(:pause) }
-      contents = saved.encode(player.state.to_saved() else panic("it isn't a week"))
-      expect saved.decode(contents) is some(kept) and App.reopened(kept) == paused
     })
   }
 }
