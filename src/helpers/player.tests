@@ -4,10 +4,12 @@ import extra/term_ui as ui
 import extra/tui { Frame }
 import ../afternoon { Side }
 import ../app { App }
+import ../cloth { Move }
 import ../orders { Order }
 import ../patterns { Pattern }
 import ../view { show }
 import ./looks { Cell }
+import ./typing { keys_for_move }
 
 // What `Player.message` is when the advice gives up on a cloth.
 pub const no_way = "No dips can make this cloth exact, if each is aired before the next."
@@ -81,6 +83,13 @@ pub fn Player.dip(edit self, depth: Int) {
   @skip(3s)
   @press(" ")
   @skip(5s)
+}
+
+pub fn Player.follow(edit self, method: [Move]) {
+  for move in method {
+    @skip(1s)  // A person needs a moment for each step.
+    if move is :hang(depth) { @dip(depth) } else { @press(keys_for_move(move)) }
+  }
 }
 
 pub fn Player.screen(edit self) -> Text { @frame().text() }

@@ -1,8 +1,7 @@
 // When the afternoon runs and when it waits, and what happens at sunset.
 import ../app { App }
-import ../cloth { Move }
 import ../helpers/player { Player }
-import ../helpers/typing { keys_for_move, right, see_customer_off, sell_anyway }
+import ../helpers/typing { right, see_customer_off, sell_anyway }
 import ../patterns { Pattern }
 
 test "a second of play is a minute of the afternoon" {
@@ -67,13 +66,6 @@ test "an exact cloth that's left in the dye until sunset earns its full price" {
   expect player.sees("Jummai pays 20 of 20 cowries.")
   player.press("\r\r\r")
   expect player.sees("You earned 20 of 400 cowries.")
-}
-
-fn Player.follow(edit self, method: [Move]) {
-  for move in method {
-    @skip(1s)  // A person needs a moment for each step.
-    if move is :hang(depth) { @dip(depth) } else { @press(keys_for_move(move)) }
-  }
 }
 
 fn Player.finish_pile(edit self) {
