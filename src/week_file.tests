@@ -7,6 +7,7 @@ import ./helpers/machine {
   all_files, dip, kill_game, on_disk, on_machine, press, screen_of, start_at_pit, start_game,
   start_on,
 }
+import ./helpers/player { card_line }
 import ./helpers/typing { give_up_order, give_up_orders, sell_anyway }
 
 fn expect_refused(arguments: Str, reason: Str) {
@@ -69,6 +70,20 @@ test "a game that's killed before a customer reopens with her waiting" with scen
   })
 }
 
+test "Ctrl-Z saves the week" with scenarios {
+  on_machine(() => {
+    first = start_at_pit()
+    dip(first, 5)
+    first.type_text("\x1a")
+    wait(1s)
+    kill_game(first)
+
+    screen = screen_of(start_at_pit())
+    shades = List.filled_by(8, i => Text(card_line(screen, :left, i).words().list()[2]))
+    expect shades.join(" ") == "0 0 0 1 1 1 1 1"
+  })
+}
+
 test "a week is saved when it begins, and at each purchase, pause, sale and new day"
     with scenarios {
   set_time_limit(120s)
@@ -122,6 +137,14 @@ test "a file that isn't this whole week, or is in use, is refused and left untou
     main_host().run_function(() => file_details.chmod("other", 0) catch _ { panic("no chmod") })
     expect_refused("--week other", "denied")
     _ = start_at_pit("--week week --seed 7")
+  })
+}
+
+test "a --seed that's too large or isn't a number is refused, and no file is made" with scenarios {
+  on_machine(() => {
+    game = start_game("--week week --seed " + each("4294967296", "seven"))
+    expect game.wait_for_exit(1s) == 2 and game.terminal_output().lines()[0].contains("--seed")
+    expect all_files().is_empty()
   })
 }
 
@@ -284,6 +307,19 @@ test "another week or a text that takes the week's place is left untouched" with
     press(game, "q", "Couldn't save the week.")
     expect_quit_as_changed(game)
     expect read_file_bytes("week") == contents and all_files().keys() == ["week"]
+  })
+}
+
+test "a folder that takes the week's place is left empty" with scenarios {
+  on_machine(() => {
+    game = start_at_pit()
+    move_file("week", "aside")
+    main_host().run_function(() => io.make_folders("week") catch _ { panic("no folder") })
+    press(game, "q", "Couldn't save the week.")
+    expect_quit_as_changed(game)
+    main_host().run_function(() => {
+      expect (io.list_names("week") catch _ { panic("the folder is gone") }).is_empty()
+    })
   })
 }
 

@@ -36,6 +36,7 @@ class Game:
         """Starts or reopens the game on a new terminal, and goes to the pit."""
         self.master, self.slave = os.openpty()
         fcntl.ioctl(self.slave, termios.TIOCSWINSZ, struct.pack("HHHH", 24, 80, 0, 0))
+        self.output = bytearray()
         self.decoder, self.unparsed = codecs.getincrementaldecoder("utf-8")(), ""
         self.cells, self.row, self.column = [[" "] * 80 for _ in range(24)], 0, 0
         self.process = subprocess.Popen(
@@ -90,6 +91,7 @@ class Game:
         self.wait_until(lambda: self.left_cloth() == DIPPED_AT_5)
 
     def show(self, output):
+        self.output += output
         self.unparsed += self.decoder.decode(output)
         at = 0
         while piece := PIECE.match(self.unparsed, at):
