@@ -7,7 +7,9 @@ import ./strip { darkest }
 // `left` counts this dip too.
 pub data Dip { left: u8, route: Route, depth: Depth }
 
-pub type Advice = finished | spoiled | next(Dip)
+// A cloth is `beyond_aired_dips` if no dips can make it exact when each is aired before the next.
+// Two soakings that share an airing may still do so.
+pub type Advice = finished | beyond_aired_dips | next(Dip)
 
 // Returns none if no dips can make the cloth exact, if each is aired before the next.
 pub fn dips_left(piece: Cloth, wanted: Wanted) -> u8? {
@@ -16,7 +18,7 @@ pub fn dips_left(piece: Cloth, wanted: Wanted) -> u8? {
 
 // Of the dips that begin a shortest way, this chooses one that takes the fewest moves.
 pub fn advise(piece: Cloth, wanted: Wanted) -> Advice {
-  claim (result is :spoiled) == (dips_left(piece, wanted) is none)
+  claim (result is :beyond_aired_dips) == (dips_left(piece, wanted) is none)
   claim (result is :finished) == (dips_left(piece, wanted) == 0)
 
   // The moves and the dip can be made, and leave one dip fewer.
@@ -28,7 +30,7 @@ pub fn advise(piece: Cloth, wanted: Wanted) -> Advice {
         == dip.left - 1
   }
 
-  left = dips_left(piece, wanted) else return :spoiled
+  left = dips_left(piece, wanted) else return :beyond_aired_dips
   if left == 0 { return :finished }
 
   aired = piece.bands_when_aired()

@@ -20,11 +20,11 @@ test "advice follows the cloth as it stands, and counts green as aired" {
 test "a steeped strip counts as two shades" {
   steeped = hung_for(Cloth.new(), 3, 150)
   expect advise(steeped, Pattern.well_water.bands) is :finished
-  expect advise(steeped, first_rain) is :spoiled
+  expect advise(steeped, first_rain) is :beyond_aired_dips
 }
 
-test "a cloth can be spoiled with no strip too dark" {
-  expect advise(dipped(Cloth.new(), 4), first_rain) is :spoiled
+test "a cloth can be beyond aired dips with no strip too dark" {
+  expect advise(dipped(Cloth.new(), 4), first_rain) is :beyond_aired_dips
 }
 
 // Each is a move, and then some ticks.
@@ -52,7 +52,7 @@ test "after any play, the advice takes the fewest moves, and is exact in the dip
   }
 
   wanted: Wanted = goal.bands()
-  said = dips_left(piece, wanted) else panic("it was called spoiled")
+  said = dips_left(piece, wanted) else panic("the advice gave up on it")
   expect said <= dips_taken
   for left in reverse 1..=said {
     dip = next_dip(piece, wanted)

@@ -53,7 +53,7 @@ pub type Refusal =
   | still_green
   | too_dear(cost: Int)
   | needs_no_dips
-  | spoiled
+  | beyond_aired_dips
   | still_white
 
 pub type Afternoon {
@@ -326,7 +326,7 @@ pub fn Afternoon.ask_advice(edit self, side: Side, purse: Int) {
 
   job = @job(side) else fail Refusal.empty_rope
   if job.advice is :unpaid {
-    left = job.dips_left() else fail Refusal.spoiled
+    left = job.dips_left() else fail Refusal.beyond_aired_dips
     if left == 0 { fail Refusal.needs_no_dips }
     check_purse(purse, :advice(job.order))
     @purchases.push(:advice(job.order))

@@ -35,8 +35,8 @@ pub type Mode =
   | reading(waiting: Sale?)  // the instructions, perhaps while a customer waits
   | working
   | creasing(flap: Depth)  // choosing how many levels to fold up
-  | asking(Sale)           // whether to hand over a cloth that isn't right
-  | discarding             // whether to throw the held cloth away and buy a fresh one
+  | offering_sale(Sale)    // whether to hand over a cloth that isn't right
+  | offering_fresh_cloth   // whether to throw the held cloth away and buy a fresh one
   | unfolding(Sale, ticks: UnfoldingTicks)
   | evening
   | ledger
@@ -60,13 +60,13 @@ pub type App {
     @mode is :unfolding(_, _) | :reading(some(_)) | :evening | :ledger
   }
   // The clock runs during a question, but what it offers can always be had, at the price it quotes.
-  claim if @mode is :asking(sale) {
+  claim if @mode is :offering_sale(sale) {
     @day.job(@side) is some(job)
       and is_sale_of(sale, job.order, job.cloth)
       and sale.dyed != job.order.design.bands()
       and not job.cloth.is_green()
   }
-  claim if @mode is :discarding { @can_buy_cloth() }
+  claim if @mode is :offering_fresh_cloth { @can_buy_cloth() }
   // The crease that's offered can always be folded.
   claim if @mode is :creasing(flap) {
     @day.job(@side) is some(job) and 0 < flap < job.cloth.folding.height
@@ -96,7 +96,7 @@ spec fn App.is_refusal_true(self) -> Bool {
     :still_green => @day.job(@side) is some(job) and job.cloth.is_green()
     :too_dear(cost) => @week is some(this_week) and cost > this_week.balance(@day)
     :needs_no_dips => @day.job(@side) is some(job) and job.dips_left() == 0
-    :spoiled => @day.job(@side) is some(job) and job.dips_left() is none
+    :beyond_aired_dips => @day.job(@side) is some(job) and job.dips_left() is none
     :still_white => @day.job(@side) is some(job) and job.cloth.is_white()
   }
 }
@@ -119,7 +119,7 @@ pub fn App.with_pile(take pile: List<Order>, seed: u32 = 0) -> App {
 // Returns none unless this is a week.
 pub fn App.to_saved(self) -> SavedWeek? {
   place: Place = match @mode {
-    :reading(none) | :working | :creasing(_) | :asking(_) | :discarding => :pit
+    :reading(none) | :working | :creasing(_) | :offering_sale(_) | :offering_fresh_cloth => :pit
     :reading(some(_)) | :unfolding(_, _) => :customer
     :evening => :evening
     :ledger => :ledger
@@ -170,7 +170,9 @@ pub fn App.needs_saving(self, before: App) -> Bool {
 
 pub fn App.note_save(edit self, has_failed: Bool) { @has_save_failed = has_failed }
 
-pub fn App.is_at_pit(self) -> Bool { @mode is :working | :creasing(_) | :asking(_) | :discarding }
+pub fn App.is_at_pit(self) -> Bool {
+  @mode is :working | :creasing(_) | :offering_sale(_) | :offering_fresh_cloth
+}
 
 // Whether a sale gives this cloth to this order's customer, with each strip in its original place.
 spec fn is_sale_of(sale: Sale, order: Order, piece: Cloth) -> Bool {
@@ -179,7 +181,7 @@ spec fn is_sale_of(sale: Sale, order: Order, piece: Cloth) -> Bool {
 
 // The afternoon waits while the player reads, or a customer looks at a cloth.
 pub fn App.tick(edit self) {
-  spec has_offer_lapsed = old @mode is :asking(_)
+  spec has_offer_lapsed = old @mode is :offering_sale(_)
     and old @day.job(old @side) is some(offered)
     and offered.cloth.after_tick().is_green()
 
@@ -234,7 +236,7 @@ pub fn App.tick(edit self) {
   }
 
   match @mode {
-    :working | :creasing(_) | :asking(_) | :discarding => {
+    :working | :creasing(_) | :offering_sale(_) | :offering_fresh_cloth => {
       @day.tick()
       if @refusal is some(reason) and @day.job(@side) is some(job) and has_lapsed(reason, job) {
         @refusal = none
@@ -242,7 +244,9 @@ pub fn App.tick(edit self) {
 
       if @day.is_sunset() {
         @mode = carry_on(edit @day)
-      } else if @mode is :asking(_) and @day.job(@side) is some(job) and job.cloth.is_green() {
+      } else if @mode is :offering_sale(_)
+          and @day.job(@side) is some(job)
+          and job.cloth.is_green() {
         self = App { ..self, mode: :working, refusal: :still_green }
       }
     }
@@ -256,7 +260,7 @@ fn has_lapsed(reason: Refusal, held: Job) -> Bool {
   match reason {
     :still_green => not held.cloth.is_green()
     :needs_no_dips => held.dips_left() != 0
-    :spoiled => held.dips_left() is not none
+    :beyond_aired_dips => held.dips_left() is not none
     :still_white => not held.cloth.is_white()
     :after_sunset | :empty_rope | :too_short | :pit_full | :no_last_move | :too_dear(_) => false
   }
@@ -274,15 +278,16 @@ spec fn App.has_sold_held(self, before: App) -> Bool {
 spec fn App.should_sell(self, command: Command) -> Bool {
   job = @day.job(@side) else return false
   not job.cloth.is_green() and match command {
-    :confirm => @mode is :working | :discarding and job.cloth.bands() == job.order.design.bands()
-    :yes => @mode is :asking(_)
+    :confirm =>
+      @mode is :working | :offering_fresh_cloth and job.cloth.bands() == job.order.design.bands()
+    :yes => @mode is :offering_sale(_)
     else => false
   }
 }
 
-spec fn App.should_ask(self) -> Bool {
+spec fn App.should_offer_sale(self) -> Bool {
   job = @day.job(@side) else return false
-  @mode is :working | :asking(_) | :discarding
+  @mode is :working | :offering_sale(_) | :offering_fresh_cloth
     and not job.cloth.is_green()
     and job.cloth.bands() != job.order.design.bands()
 }
@@ -292,7 +297,7 @@ spec fn App.should_ask(self) -> Bool {
 spec fn App.should_crease(self, command: Command) -> Bool {
   height = @day.job(@side)?.cloth.folding.height else 0
   match (@mode, command) {
-    (:working | :asking(_) | :discarding, :fold) => height > 1
+    (:working | :offering_sale(_) | :offering_fresh_cloth, :fold) => height > 1
     (:creasing(_), :up | :down) => true
     (:creasing(_), :number(flap)) => flap >= height
     else => false
@@ -330,7 +335,7 @@ spec fn App.purchase_for(self, command: Command) -> Purchase? {
   job = try @day.job(@side)
   match command {
     :hint if @is_at_pit() and job.can_buy_advice(purse) => :advice(job.order)
-    :yes if @mode is :discarding and @can_buy_cloth() => :fresh_cloth
+    :yes if @mode is :offering_fresh_cloth and @can_buy_cloth() => :fresh_cloth
     else => none
   }
 }
@@ -396,14 +401,16 @@ pub fn App.handle(edit self, command: Command) {
   }
 
   // Enter raises the question about a blue cloth that isn't exact, and any other command ends it.
-  claim (@mode is :asking(_)) == (command is :confirm and before.should_ask())
+  claim (@mode is :offering_sale(_)) == (command is :confirm and before.should_offer_sale())
 
   // So does `x` the one about a fresh cloth.
-  claim (@mode is :discarding) == (command is :discard and before.can_buy_cloth())
+  claim (@mode is :offering_fresh_cloth) == (command is :discard and before.can_buy_cloth())
 
   // A `y` to either question gets just what was offered.
-  claim if command is :yes and before.mode is :asking(sale) { @mode == :unfolding(sale, 0) }
-  claim if command is :yes and before.mode is :discarding { @has_bought(:fresh_cloth, before) }
+  claim if command is :yes and before.mode is :offering_sale(sale) { @mode == :unfolding(sale, 0) }
+  claim if command is :yes and before.mode is :offering_fresh_cloth {
+    @has_bought(:fresh_cloth, before)
+  }
 
   // Short of a sale, a command does just what it asks for, with just the held cloth.
   claim if is_daylight
@@ -515,8 +522,8 @@ fn App.obey(edit self, command: Command) {
     }
     :working => @work(command)
     :creasing(flap) => @choose_crease(flap, command)
-    :asking(_) => @answer(command)
-    :discarding => @answer_discarding(command)
+    :offering_sale(_) => @answer_sale_offer(command)
+    :offering_fresh_cloth => @answer_fresh_cloth_offer(command)
     :unfolding(sale, ticks) => match command {
       :confirm | :cancel if ticks < ticks_to_unfold => @mode = :unfolding(sale, ticks_to_unfold)
       :confirm | :cancel => @mode = carry_on(edit @day)
@@ -569,9 +576,9 @@ spec fn App.has_worked(self, before: App, command: Command) -> Bool {
     and keeps_orders(@day, before.day)
     and @day.job(before.side.other()) == before.day.job(before.side.other())
     and @has_bought(before.purchase_for(command), before)
-    and (@mode is :asking(_)) == (command is :confirm and before.should_ask())
+    and (@mode is :offering_sale(_)) == (command is :confirm and before.should_offer_sale())
     and (@mode is :creasing(_)) == before.should_crease(command)
-    and (@mode is :discarding) == (command is :discard and before.can_buy_cloth())
+    and (@mode is :offering_fresh_cloth) == (command is :discard and before.can_buy_cloth())
     and (@mode is :reading(_)) == (command is :pause | :quit)
     and (command is not :pause | :quit or (@mode is :reading(none) and @day == before.day))
     and if before.should_sell(command) {
@@ -601,7 +608,7 @@ fn App.work(edit self, command: Command) {
     :reverse => @move(:reverse)
     :unfold => @move(:unfold)
     :take_back => @day.take_back(@side)
-    :confirm => @offer_cloth()
+    :confirm => @offer_sale()
     :hint if @week is some(this_week) => @day.ask_advice(@side, this_week.purse(@day))
     :hint => @is_hint_shown = not @is_hint_shown
     :discard => @offer_fresh_cloth()
@@ -674,15 +681,19 @@ fn App.finish_fold(edit self, flap: Depth) {
 }
 
 // A cloth that isn't right takes a different key, so that a stray Enter can't throw an order away.
-fn App.offer_cloth(edit self) {
+fn App.offer_sale(edit self) {
   proved require @mode is :working
 
   sale = @day.offer(@side)
-  if sale.dyed == sale.order.design.bands() { @hand_over(@side) } else { @mode = :asking(sale) }
+  if sale.dyed == sale.order.design.bands() {
+    @hand_over(@side)
+  } else {
+    @mode = :offering_sale(sale)
+  }
 }
 
-fn App.answer(edit self, command: Command) {
-  proved require @mode is :asking(_)
+fn App.answer_sale_offer(edit self, command: Command) {
+  proved require @mode is :offering_sale(_)
 
   claim @has_worked(old self, command)
   claim if fails Refusal(reason) { App { ..self, refusal: reason }.is_refusal_true() }
@@ -696,11 +707,11 @@ fn App.offer_fresh_cloth(edit self) {
 
   this_week = @week else return
   @day.check_fresh_cloth(@side, this_week.purse(@day))
-  @mode = :discarding
+  @mode = :offering_fresh_cloth
 }
 
-fn App.answer_discarding(edit self, command: Command) {
-  proved require @mode is :discarding
+fn App.answer_fresh_cloth_offer(edit self, command: Command) {
+  proved require @mode is :offering_fresh_cloth
 
   claim @has_worked(old self, command)
   claim if fails Refusal(reason) { App { ..self, refusal: reason }.is_refusal_true() }

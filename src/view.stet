@@ -129,7 +129,8 @@ fn stage(state: App, palette: ColorSupport) -> Frame {
   for row in 0..stage_rows { paint.fill(edit frame, 0, row, stage_columns, paint.night) }
   match state.mode {
     :reading(_) => lesson.draw(edit frame, state.week, palette)
-    :working | :creasing(_) | :asking(_) | :discarding => draw_yard(edit frame, state, palette)
+    :working | :creasing(_) | :offering_sale(_) | :offering_fresh_cloth =>
+      draw_yard(edit frame, state, palette)
     :unfolding(sale, ticks) =>
       unfolding.draw(edit frame, sale, ticks, state.day.is_sunset(), palette)
     :evening => evening.draw(edit frame, state.day, state.seed, state.week, palette)
@@ -188,7 +189,7 @@ fn hint(pattern: Pattern) -> Text {
 fn word_advice(given: Advice, piece: Cloth) -> Text {
   airing = if piece.is_green() { "Air first. " } else { "" }
   match given {
-    :spoiled => explain(:spoiled)
+    :beyond_aired_dips => explain(:beyond_aired_dips)
     :finished => "{airing}{explain(:needs_no_dips)}"
     :next(dip) => {
       moves = dip.route.moves.map(move => "{word_move(move)}, ").join("")
@@ -207,7 +208,7 @@ fn word_move(move: Move) -> Text {
 }
 
 fn warning(state: App) -> Text? {
-  if state.mode is :discarding {
+  if state.mode is :offering_fresh_cloth {
     return "Throw this cloth away, and pay {Purchase.fresh_cloth.cost()} cowries for a fresh one?"
   }
 
@@ -215,7 +216,7 @@ fn warning(state: App) -> Text? {
     return word_advice(:finished, job.cloth)
   }
 
-  :asking(sale) = state.mode else return explain(try state.refusal)
+  :offering_sale(sale) = state.mode else return explain(try state.refusal)
   off = sale.order.shades_off(sale.dyed).with_noun("shade", "shades")
   "It's {off} off, and would earn {sale.payment()} of {sale.order.price()} cowries."
 }
@@ -250,8 +251,8 @@ fn keys_for(state: App) -> List<Text> {
       },
     ]
     :creasing(_) => ["[↑↓] move the crease  [f] fold here  [1-7] fold up that many  [Esc] cancel"]
-    :asking(_) => ["[y] hand it over anyway  [Esc] keep working"]
-    :discarding => ["[y] buy a fresh cloth  [Esc] keep this one"]
+    :offering_sale(_) => ["[y] hand it over anyway  [Esc] keep working"]
+    :offering_fresh_cloth => ["[y] buy a fresh cloth  [Esc] keep this one"]
     :unfolding(_, _) => ["[Enter] carry on"]
     :evening if state.week is none => ["[n] another afternoon  [q] quit"]
     :evening if state.week?.day_number() == last_day => ["[n] the week's ledger  [q] quit"]
@@ -286,7 +287,7 @@ fn explain(refusal: Refusal) -> Text {
     :still_green => "This cloth is still green. Let it air until it's blue."
     :too_dear(cost) => "That costs {cost} cowries, and you can't afford it."
     :needs_no_dips => "This cloth needs no more dips."
-    :spoiled => "No dips can make this cloth exact, if each is aired before the next."
+    :beyond_aired_dips => "No dips can make this cloth exact, if each is aired before the next."
     :still_white => "This cloth is still white, so you don't need a fresh one."
   }
 }

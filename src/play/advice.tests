@@ -95,7 +95,7 @@ test "the advice gives up on two dips at 2 only if each dip is aired, and one ai
   expect player.sees("Jummai pays 20 of 20 cowries.")
 }
 
-test "a cloth that more soaking saves isn't still called spoiled, and its way isn't given away" {
+test "a cloth that more soaking saves isn't still given up on, and its way isn't given away" {
   var player = Player.in_week_7()
   player.press("4")
   player.skip(3s)

@@ -3,7 +3,7 @@ import ../cloth { Cloth }
 import ../helpers/player { Player, no_way }
 import ../helpers/typing { give_up_orders }
 
-test "a spoiled cloth is replaced for 10, until the purse is too low" {
+test "a cloth that went wrong is replaced for 10, until the purse is too low" {
   var player = Player.in_week_7()
   player.dip(4)
   player.press("h")

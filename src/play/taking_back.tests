@@ -106,7 +106,7 @@ test "z withdraws a question, and takes back the move before it" {
   var player = Player.in_week_7()
   player.dip(4)
   player.press("r" + each("\r", "x"))
-  expect player.state.mode is :asking(_) | :discarding
+  expect player.state.mode is :offering_sale(_) | :offering_fresh_cloth
   player.press("z")
   expect player.state.mode is :working and player.hanging() == flat
 }

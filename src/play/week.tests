@@ -78,7 +78,7 @@ test "after any play, the purse and the advice on the screen match an account ke
     input.play(edit playing, (edit player, before, key) => {
       sales = player.state.day.sales
       if sales.size > before.day.sales.size { purse += sales[sales.size - 1].payment() }
-      if before.mode is :discarding and key == "y" { purse -= 10 }
+      if before.mode is :offering_fresh_cloth and key == "y" { purse -= 10 }
       if player.advised_keys() is not none
           and player.state.day.job(player.state.side) is some(job)
           and not paid_for.has(job.order) {
