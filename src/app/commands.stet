@@ -2,129 +2,13 @@
 part of app
 
 pub fn App.handle(edit self, command: Command) {
-  spec before = old self
-  spec is_new_day = before.mode is :evening and command is :again and before.week?.day_number() != 5
-  spec is_daylight = not before.day.is_sunset()
-
   claim never panics
-
-  claim if is_daylight and not is_new_day {
-    if before.should_sell(command) {
-      @has_sold_held(before)
-    } else {
-      @day.sales == before.day.sales
-    }
-  }
-
-  // In daylight, no key but `y` lets a cloth go for less than its full price.
-  claim if is_daylight and command is not :yes and @day.sales.size > before.day.sales.size {
-    @day.sales.last() is some(sale) and sale.payment() == sale.order.price()
-  }
-
-  // Enter raises the question about a blue cloth that isn't exact, and any other command ends it.
-  claim (@mode is :offering_sale(_)) == (command is :confirm and before.should_offer_sale())
-
-  // So does `x` the one about a fresh cloth.
-  claim (@mode is :offering_fresh_cloth) == (command is :discard and before.can_buy_cloth())
-
-  // A `y` to either question gets just what was offered.
-  claim if command is :yes and before.mode is :offering_sale(sale) { @mode == :unfolding(sale, 0) }
-  claim if command is :yes and before.mode is :offering_fresh_cloth {
-    @has_bought(:fresh_cloth, before)
-  }
-
-  // Short of a sale, a command does just what it asks for, with just the held cloth.
-  claim if is_daylight
-      and not before.should_sell(command)
-      and before.day.job(before.side) is some(job) {
-    @day.job(before.side) == before.job_after(command, job)
-  }
-
-  claim if is_daylight and not is_new_day {
-    @day.job(before.side.other()) == before.day.job(before.side.other())
-  }
-
-  claim is_new_day or @has_bought(before.purchase_for(command), before)
-
-  // `z` never changes the other cloth, the purse or the clock, and does nothing away from the pit.
-  claim if command is :take_back {
-    @day.job(before.side.other()) == before.day.job(before.side.other())
-      and (@week, @day.sales, @day.purchases)
-        == (before.week, before.day.sales, before.day.purchases)
-      and @day.ticks == before.day.ticks
-      and (before.is_at_pit() or self == App { ..before, refusal: none })
-  }
-
-  // After sunset, all that's left is to give each cloth to its customer as it is.
-  claim if not is_daylight {
-    every side: Side {
-      if before.day.job(side) is some(job) and @day.job(side) != job {
-        @day.job(side) is none
-          and @mode is :unfolding(sale, 0)
-          and is_sale_of(sale, job.order, job.cloth)
-      }
-    }
-  }
-
-  // No command takes time, and only a new day gives any back.
-  claim @day.ticks == if is_new_day { 0 } else { before.day.ticks }
-  claim is_new_day or keeps_orders(@day, before.day)
-
-  // A new day starts with the purse that the last one ended with.
-  claim if is_new_day and before.week is some(earlier) {
-    @week is some(now) and now.is_morning_after(earlier, before.day) and @day.gain() == 0
-  } else {
-    @week == before.week
-  }
-
-  // The player can pause until the evening, and comes back to the pit or to the same customer.
-  claim if before.mode is :reading(waiting) {
-    @mode
-      == if command is :confirm | :cancel | :pause | :number(0) {
-        if waiting is some(sale) { :unfolding(sale, 0) } else { :working }
-      } else {
-        before.mode
-      }
-  } else {
-    (@mode is :reading(_)) == (before.mode is not :evening | :ledger and command is :pause | :quit)
-      and if @mode is :reading(waiting) { (waiting is none) == before.is_at_pit() }
-  }
-
-  claim if not before.has_quit {
-    @has_quit == (command is :quit and before.mode is :reading(_) | :evening | :ledger)
-  }
-
-  claim if command is :quit { @day == before.day }
-
-  // From any screen, quitting or pausing leads to one where the sun waits and one more `q` quits.
-  claim if command is :quit or (command is :pause and before.mode is not :reading(_)) {
-    @mode is :reading(_) | :evening | :ledger
-  }
-
-  // Once a customer has seen the whole cloth, Enter moves on to whatever is left.
-  claim if before.mode is :unfolding(_, ticks)
-      and ticks >= ticks_to_unfold
-      and command is :confirm {
-    if before.day.left is none and before.day.right is none {
-      @mode is :evening
-    } else if is_daylight {
-      @mode is :working
-    } else {
-      @day.sales.size == before.day.sales.size + 1
-    }
-  }
-
-  // Only Enter or Esc sends a customer away.
-  claim if before.mode is :unfolding(_, _) and command is not :confirm | :cancel | :pause | :quit {
-    @mode == before.mode
-  }
-
-  claim (@mode is :creasing(_)) == before.should_crease(command)
-
-  // The player holds the rope that they last chose.
-  claim if before.is_at_pit() and not before.should_sell(command) {
-    @side == before.side_after(command)
-  }
+  claim @follows_handling_rules(old self, command)
+  claim @follows_selling_rules(old self, command)
+  claim @follows_customer_rules(old self, command)
+  claim @follows_buying_rules(old self, command)
+  claim @follows_pausing_rules(old self, command)
+  claim @follows_day_rules(old self, command)
 
   @refusal = none
   @obey(command) catch refusal { @refusal = refusal }
