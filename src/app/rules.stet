@@ -305,6 +305,17 @@ spec fn App.has_worked(self, before: App, command: Command) -> Bool {
     }
 }
 
+// Time: the terms that App.tick's claims use.
+spec fn App.is_offered_cloth_turning_green(self) -> Bool {
+  @mode is :offering_sale(_) and @day.job(@side) is some(job) and job.cloth.after_tick().is_green()
+}
+
+// Only the day has changed, and perhaps a refusal, which stays to be read for as long as it's true.
+spec fn App.has_only_waited(self, before: App) -> Bool {
+  self == App { ..before, day: @day, refusal: @refusal }
+    and if App { ..self, refusal: before.refusal }.is_refusal_true() { @refusal == before.refusal }
+}
+
 // Whether the reason that's shown at the pit, if there is one, fits how things now stand.
 spec fn App.is_refusal_true(self) -> Bool {
   reason = @refusal else return true

@@ -3,10 +3,6 @@ part of app
 
 // The afternoon waits while the player reads, or a customer looks at a cloth.
 pub fn App.tick(edit self) {
-  spec has_offer_lapsed = old @mode is :offering_sale(_)
-    and old @day.job(old @side) is some(offered)
-    and offered.cloth.after_tick().is_green()
-
   claim never panics
   claim keeps_orders(@day, old @day) and @day.pile == old @day.pile
   claim @week == old @week and @day.purchases == old @day.purchases
@@ -30,22 +26,14 @@ pub fn App.tick(edit self) {
   }
 
   // Until sunset, time alone sells nothing, and leaves the player where they were, except that it
-  // withdraws the offer of a cloth that has turned green.
+  // withdraws the offer of a cloth that turns green.
   claim if old @is_at_pit() and not @day.is_sunset() {
     @day.sales == old @day.sales
-      and if has_offer_lapsed {
+      and if old @is_offered_cloth_turning_green() {
         self == App { ..old self, day: @day, mode: :working, refusal: :still_green }
       } else {
-        self == App { ..old self, day: @day, refusal: @refusal }
+        @has_only_waited(old self)
       }
-  }
-
-  // A refusal stays to be read for as long as it's true.
-  claim if old @is_at_pit()
-      and not @day.is_sunset()
-      and not has_offer_lapsed
-      and App { ..self, refusal: old @refusal }.is_refusal_true() {
-    @refusal == old @refusal
   }
 
   // At sunset, the first cloth goes to its customer as it is.
@@ -60,7 +48,9 @@ pub fn App.tick(edit self) {
   match @mode {
     :working | :creasing(_) | :offering_sale(_) | :offering_fresh_cloth => {
       @day.tick()
-      if @refusal is some(reason) and @day.job(@side) is some(job) and has_lapsed(reason, job) {
+      if @refusal is some(reason)
+          and @day.job(@side) is some(job)
+          and is_refusal_outdated(reason, job) {
         @refusal = none
       }
 
@@ -78,7 +68,7 @@ pub fn App.tick(edit self) {
 }
 
 // Whether soaking or airing has made a refusal untrue of the held cloth.
-fn has_lapsed(reason: Refusal, held: Job) -> Bool {
+fn is_refusal_outdated(reason: Refusal, held: Job) -> Bool {
   match reason {
     :still_green => not held.cloth.is_green()
     :needs_no_dips => held.dips_left() != 0
