@@ -27,26 +27,36 @@ const max_bytes = 1 << 20
 
 type Locked { file: io.File, stat: Stat }
 
-// The file that this game read or saved last, and what it held then. After a save that may or may
-// not have taken its place, there's one of each.
-type OwnFiles { locks: List<Locked> = [], versions: List<List<u8>> = [] }
+// A file as a save finds it in the week's place.
+type Found { stat: Stat, contents: List<u8> }
+
+// A file that this game has read or saved, and what it held then.
+type OwnFile { locked: Locked, contents: List<u8> }
+
+// There's usually just one. A save that may or may not have taken its place adds another, until a
+// later save finds out which it was.
+type OwnFiles { files: List<OwnFile> = [] }
 
 // The view saves from a task of its own.
-pub shared port Own = OwnFiles { add, has_lock, has_version, keep_only }
+pub shared port Own = OwnFiles { add, replace_all, has_lock, has_contents, keep_only }
 default Own = OwnFiles {}
 
-fn OwnFiles.add(edit self, take locked: Locked, contents: [u8]) {
-  @locks.push(locked)
-  @versions.push(contents)
+fn OwnFiles.add(edit self, take own: OwnFile) { @files.push(own) }
+
+fn OwnFiles.replace_all(edit self, take own: OwnFile) { @files = [own] }
+
+fn OwnFiles.has_lock(self, stat: Stat) -> Bool {
+  @files.any(own => own.locked.stat.is_same_file(stat))
 }
 
-fn OwnFiles.has_lock(self, stat: Stat) -> Bool { @locks.any(each => each.stat.is_same_file(stat)) }
+fn OwnFiles.has_contents(self, contents: [u8]) -> Bool {
+  @files.any(own => own.contents == contents)
+}
 
-fn OwnFiles.has_version(self, contents: [u8]) -> Bool { @versions.any(each => each == contents) }
-
-fn OwnFiles.keep_only(edit self, stat: Stat, contents: [u8]) {
-  @locks.retain(each => each.stat.is_same_file(stat))
-  @versions.retain(each => each == contents)
+// The file that's kept may have been overwritten with another's contents.
+fn OwnFiles.keep_only(edit self, found: Found) {
+  @files.retain(own => own.locked.stat.is_same_file(found.stat))
+  for edit own in @files { own.contents = found.contents }
 }
 
 // Returns the week that's in the file, or none if there's no such file.
@@ -59,7 +69,7 @@ pub fn open(path: Path, seed: u32?) -> App? {
   kept = saved.decode(contents) else fail Problem.not_a_week
   state = App.reopened(kept) else fail Problem.not_a_week
   if seed is some(wanted) and wanted != kept.seed { fail Problem.other_seed(kept.seed) }
-  Own.add(locked, contents)
+  Own.add(OwnFile { locked, contents })
   state
 }
 
@@ -67,25 +77,32 @@ pub fn open(path: Path, seed: u32?) -> App? {
 pub fn create(path: Path, state: App) { write(path, state, :nothing) }
 
 pub fn save(path: Path, state: App) {
-  overwrite: Overwrite = if hold_own_file(path) { :writable } else { :nothing }
+  present = check_unchanged(path)
+  if present is some(found) { hold(path, found) }
+  overwrite: Overwrite = if present is none { :nothing } else { :writable }
   write(path, state, overwrite) catch io.Error { reason: :exists, .. } { fail Problem.changed }
 }
 
-// Returns whether there's a file, which is then locked. Fails if it holds anything but what this
-// game read or saved last. Its size, time and identity can't tell that.
-fn hold_own_file(path: Path) -> Bool {
-  present = io.stat(path) else return false
-  if present.kind is not :file { fail Problem.changed }
+// Returns the file that's there, if any. Fails if it holds anything but what this game read or
+// saved last. Its size, time and identity can't tell that.
+fn check_unchanged(path: Path) -> Found? {
+  stat = try io.stat(path)
+  if stat.kind is not :file { fail Problem.changed }
   contents = io.read(path, max_bytes) catch io.Error { reason: :too_large | :changed, .. } {
     fail Problem.changed
   }
 
-  if not Own.has_version(contents) { fail Problem.changed }
+  if not Own.has_contents(contents) { fail Problem.changed }
+  Found { stat, contents }
+}
 
-  // It may be a copy, and another game may have that open.
-  if not Own.has_lock(present) { Own.add(lock(path), contents) }
-  Own.keep_only(present, contents)
-  true
+// Makes this the game's one file. It may be a copy, so this fails if another game has it open.
+fn hold(path: Path, found: Found) {
+  if Own.has_lock(found.stat) {
+    Own.keep_only(found)
+  } else {
+    Own.replace_all(OwnFile { locked: lock(path), contents: found.contents })
+  }
 }
 
 fn lock(path: Path) -> Locked {
@@ -105,7 +122,10 @@ fn lock(path: Path) -> Locked {
 }
 
 fn write(path: Path, state: App, overwrite: Overwrite) {
-  claim before Disk.publish(_, _, _) { overwrite is :nothing or hold_own_file returned _ }
+  claim before Disk.publish(_, _, _) { overwrite is :nothing or check_unchanged returned _ }
+  claim before Disk.publish(_, _, _) {
+    if check_unchanged returned some(_) { hold returned _ }
+  }
 
   contents = saved.encode(state.to_saved() else panic("only a week is saved"))
 
@@ -121,7 +141,7 @@ fn write(path: Path, state: App, overwrite: Overwrite) {
       filled = fill(draft, contents)
 
       // The disk may have taken a while, so look again at the last moment.
-      if overwrite is not :nothing { _ = hold_own_file(path) }
+      if overwrite is not :nothing and check_unchanged(path) is some(found) { hold(path, found) }
       filled
     } catch e {
       _ = Disk.unlink(draft.handle)
@@ -130,9 +150,9 @@ fn write(path: Path, state: App, overwrite: Overwrite) {
 
     outcome = Disk.publish(draft.handle, even_if_canceled: true, stays_open: true)
     if outcome is not :done { _ = Disk.unlink(draft.handle) }
-    Own.add(Locked { file: draft, stat }, contents)
+    Own.add(OwnFile { locked: Locked { file: draft, stat }, contents })
     match outcome {
-      :done => Own.keep_only(stat, contents)
+      :done => Own.keep_only(Found { stat, contents })
       :failed(reason) => fail io.error(path, reason)
       else => fail io.error(path, :busy)
     }
