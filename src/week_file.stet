@@ -137,28 +137,34 @@ fn write(path: Path, state: App, overwrite: Overwrite) {
       :failed(reason) => fail io.error(path, reason)
     }
 
-    stat = {
-      filled = fill(draft, contents)
-
-      // The disk may have taken a while, so look again at the last moment.
-      if overwrite is not :nothing and check_unchanged(path) is some(found) { hold(path, found) }
-      filled
-    } catch e {
-      _ = Disk.unlink(draft.handle)
-      fail e
-    }
-
-    outcome = Disk.publish(draft.handle, even_if_canceled: true, stays_open: true)
-    if outcome is not :done { _ = Disk.unlink(draft.handle) }
-    Own.add(OwnFile { locked: Locked { file: draft, stat }, contents })
-    match outcome {
-      :done => Own.keep_only(Found { stat, contents })
-      :failed(reason) => fail io.error(path, reason)
-      else => fail io.error(path, :busy)
-    }
+    put_in_place(draft, contents, path, overwrite)
   })
 
   io.sync_parent(target)
+}
+
+// Makes the draft the week's file, or else removes it.
+fn put_in_place(take draft: io.File, contents: [u8], path: Path, overwrite: Overwrite) {
+  // Once publishing has begun, the draft may be the week's file even if that fails.
+  var in_doubt: Stat? = none
+  stat = {
+    filled = fill(draft, contents)
+
+    // The disk may have taken a while, so look again at the last moment.
+    if overwrite is not :nothing and check_unchanged(path) is some(found) { hold(path, found) }
+    in_doubt = filled
+    publish(draft, path)
+    filled
+  } catch e {
+    _ = Disk.unlink(draft.handle)
+    if in_doubt is some(filled) {
+      Own.add(OwnFile { locked: Locked { file: draft, stat: filled }, contents })
+    }
+
+    fail e
+  }
+
+  Own.replace_all(OwnFile { locked: Locked { file: draft, stat }, contents })
 }
 
 fn fill(draft: io.File, contents: [u8]) -> Stat {
@@ -166,4 +172,12 @@ fn fill(draft: io.File, contents: [u8]) -> Stat {
   draft.add(contents)
   draft.sync()
   draft.stat()
+}
+
+fn publish(draft: io.File, path: Path) {
+  match Disk.publish(draft.handle, even_if_canceled: true, stays_open: true) {
+    :done => {}
+    :failed(reason) => fail io.error(path, reason)
+    else => fail io.error(path, :busy)
+  }
 }
