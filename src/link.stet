@@ -7,26 +7,29 @@ import screen_io { ScreenIo }
 import system { Stdout }
 import terminal { Screen }
 
-type Unsent { output: List<u8> = [], is_sending: Bool = false }
+// The output that the terminal hasn't taken yet. Every task reaches it through the port.
+type BacklogState { output: List<u8> = [], is_sending: Bool = false }
 
-pub shared port Backlog = Unsent { add, start_sending, end_sending, is_stalled }
-default Backlog = Unsent {}
+shared port Backlog = BacklogState { add, start_sending, end_sending, is_stalled }
+default Backlog = BacklogState {}
 
-fn Unsent.add(edit self, output: [u8]) { @output.extend(output) }
+fn BacklogState.add(edit self, output: [u8]) { @output.extend(output) }
 
-fn Unsent.start_sending(edit self) -> List<u8> {
+fn BacklogState.start_sending(edit self) -> List<u8> {
   @is_sending = true
   @output
 }
 
-fn Unsent.end_sending(edit self, sent: Int) {
+fn BacklogState.end_sending(edit self, sent: Int) {
   @is_sending = false
   @output.remove_range(0, sent)
 }
 
+fn BacklogState.is_stalled(self) -> Bool { @is_sending }
+
 // Other tasks can only find a frame being sent if the terminal is keeping it waiting. The library
 // reads no keys until that's over, though it goes on running the view's timers.
-fn Unsent.is_stalled(self) -> Bool { @is_sending }
+pub fn is_stalled() -> Bool { Backlog.is_stalled() }
 
 // It wraps the screen's own provider. Call `flush` before leaving the screen.
 pub data Link { screen: Screen }
@@ -34,7 +37,9 @@ pub data Link { screen: Screen }
 pub Link is ScreenIo {
   forward size, palette, is_full_screen, hold, release, read
 
-  // Whatever isn't sent now goes with the next frame, or the next flush.
+  // Whatever isn't sent now stays in the backlog, and goes in order with the next frame or flush.
+  // So the frame is `:done` even if the write failed. Any other answer would tell the library that
+  // none of it was taken. A terminal that has gone for good ends the game by its hangup.
   fn draw(self, text: Str) -> ScreenIo.draw {
     Backlog.add(text)
     output = Backlog.start_sending()
@@ -51,7 +56,7 @@ pub Link is ScreenIo {
 
   // After SIGCONT, which often comes with a hangup, this writes to take the screen back.
   fn wait_for_resize(self) -> ScreenIo.wait_for_resize {
-    with Stdout = Deferred {} {
+    with Stdout = BacklogWriter {} {
       with ScreenIo = @screen.io() { ScreenIo.wait_for_resize() }
     }
   }
@@ -63,9 +68,10 @@ pub Link is ScreenIo {
   }
 }
 
-type Deferred {}
+// It stands in for standard output, and only adds to the backlog, so it never blocks.
+type BacklogWriter {}
 
-Deferred is Stdout {
+BacklogWriter is Stdout {
   fn write(self, output: [u8]) { Backlog.add(output) }
 
   fn flush(self) -> Stdout.flush { :done }

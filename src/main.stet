@@ -46,22 +46,28 @@ fn run_on_screen(edit app: App, week_path: Path?) -> u8 {
 fn run_view(edit app: App, week_path: Path?, screen: terminal.Screen) -> ui.Ending {
   palette = terminal.palette(:output)
   options = ui.Options { uses_mouse: false, uses_alt: false, palette }
+
+  // The first provider is the terminal's own. The Link goes in front of it, to keep the output from
+  // blocking, and passes the other calls back to it.
   with ScreenIo = screen.io(), ScreenIo = link.Link { screen } {
     ui.run(edit app, options, (edit draft, edit provider) => with ui.View = edit provider {
       before = draft
-      view.show(edit draft, palette, is_stalled: link.Backlog.is_stalled())
+      view.show(edit draft, palette, is_stalled: link.is_stalled())
       if week_path is some(path) {
         if draft.needs_saving(before) { save_in_play(edit draft, path) }
-        save_before_suspending(edit draft, path)
+        save_on_ctrl_z(edit draft, path)
       }
     })
   }
 }
 
-// Ctrl-Z gives the terminal back, and a stall can block the game there until it's killed.
-fn save_before_suspending(edit app: App, path: Path) {
+// Sets up a key handler. Ctrl-Z gives the terminal back, and a stall can block the game there until
+// it's killed, so the week is saved first.
+fn save_on_ctrl_z(edit app: App, path: Path) {
   ui.intercept_keys(event => {
     if event is :key(:char('z'), :ctrl) { save_in_play(edit app, path) }
+
+    // The key isn't taken, so the library still gets it, and suspends the game.
     false
   })
 }
