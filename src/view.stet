@@ -1,13 +1,14 @@
-// What the screen shows, and what each key does.
+// What the screen shows.
 import colors { ColorSupport }
 import extra/term_ui as ui
-import extra/tui { Frame, Key }
+import extra/tui { Frame }
 import ./advice { Advice, advise }
 import ./afternoon { Afternoon, Job, Purchase, Refusal, Side }
-import ./app { App, Command, Mode }
+import ./app { App, Mode }
 import ./cards
-import ./cloth { Cloth, Depth, Move }
+import ./cloth { Cloth, Move }
 import ./evening
+import ./keys { command_for }
 import ./ledger
 import ./lesson
 import ./orders { last_day }
@@ -82,48 +83,6 @@ fn show_at_size(
   })
 }
 
-fn command_for(key: Key, is_week: Bool) -> Command? {
-  // These are the only commands that sell a cloth in daylight.
-  claim (result is some(:confirm)) == (key is :enter)
-  claim (result is some(:yes)) == (key is :char('y' | 'Y'))
-
-  // These are the only ones that lead to a purchase.
-  claim (result is some(:hint)) == (key is :char('h' | 'H'))
-  claim (result is some(:discard)) == (is_week and key is :char('x' | 'X'))
-
-  // This is the only one that quits, or gets through to a small terminal's game.
-  claim (result is some(:quit)) == (key is :char('q' | 'Q'))
-
-  match key {
-    :left => :choose(:left)
-    :right => :choose(:right)
-    :tab => :switch
-    :up => :up
-    :down => :down
-    :enter => :confirm
-    :escape => :cancel
-    :char('x' | 'X') if is_week => :discard
-    :char(char) => command_for_char(char.lower_ascii())
-    else => none
-  }
-}
-
-fn command_for_char(char: Char) -> Command? {
-  match char {
-    ' ' => :number(0)
-    'f' => :fold
-    'r' => :reverse
-    'u' => :unfold
-    'z' => :take_back
-    'y' => :yes
-    'n' => :again
-    'p' | '?' => :pause
-    'h' => :hint
-    'q' => :quit
-    else => :number(try Depth.of(try char.to_digit(10)))
-  }
-}
-
 fn stage(state: App, palette: ColorSupport) -> Frame {
   var frame = Frame.new((stage_columns, stage_rows))
   for row in 0..stage_rows { paint.fill(edit frame, 0, row, stage_columns, paint.night) }
@@ -142,8 +101,8 @@ fn stage(state: App, palette: ColorSupport) -> Frame {
     frame.put(0, if state.is_at_pit() { 1 } else { 0 }, save_failure, ink(paint.coral, bold: true))
   }
 
-  keys = keys_for(state)
-  for i, line in keys { paint.key_help(edit frame, stage_rows - keys.size + i, line) }
+  help = keys_for(state)
+  for i, line in help { paint.key_help(edit frame, stage_rows - help.size + i, line) }
   frame
 }
 

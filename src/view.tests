@@ -12,7 +12,7 @@ test "every order's name and hint fit on the screen" {
 }
 
 // Each is a fold, if the cloth allows it, a soaking, and whether that's aired before the next.
-type Soakings = List<(Depth, Depth, Bool)> where it.size <= 4
+type Soakings = List<(cloth.Depth, cloth.Depth, Bool)> where it.size <= 4
 
 test "the advice never denies a way that the player then takes" (soakings: Soakings) {
   var piece = Cloth.new(), stages = List<Cloth>()
