@@ -1,3 +1,4 @@
+import ./cloth { Depth }
 import ./dips
 import ./helpers/cloths { after_moves, aired, moved, soaked }
 import ./helpers/player { Player }
@@ -8,11 +9,11 @@ test "every order's name and hint fit on the screen" {
   var player = Player.at_pit(App.with_pile([Order { customer: :danladi, design: :named(pattern) }]))
   player.press("h")
   expect player.sees("Danladi: {pattern.title}")
-  expect player.sees(hint(pattern))
+  expect player.sees(word_hint(pattern))
 }
 
 // Each is a fold, if the cloth allows it, a soaking, and whether that's aired before the next.
-type Soakings = List<(cloth.Depth, cloth.Depth, Bool)> where it.size <= 4
+type Soakings = List<(Depth, Depth, Bool)> where it.size <= 4
 
 test "the advice never denies a way that the player then takes" (soakings: Soakings) {
   var piece = Cloth.new(), stages = List<Cloth>()
