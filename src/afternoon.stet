@@ -1,4 +1,5 @@
-// One afternoon at the pit: two ropes, the pile of orders and the time until sunset.
+// One afternoon at the pit: two ropes, the pile of orders, the time until sunset, what's been sold,
+// and the advice and fresh cloths that have been bought.
 import bytes { Bytes }
 import ./advice { dips_left }
 import ./cloth { Bands, Cloth, Move }
@@ -26,6 +27,8 @@ pub data Job { order: Order, cloth: Cloth, advice: AdviceState = :unpaid }
 pub data Sale { order: Order, dyed: Bands }
 
 pub fn Sale.payment(self) -> Int { @order.payment(@dyed) }
+
+pub fn Sale.is_exact(self) -> Bool { @dyed == @order.design.bands() }
 
 // Returns none if no dips can make the cloth exact, if each is aired before the next.
 pub fn Job.dips_left(self) -> u8? { dips_left(@cloth, @order.design.bands()) }

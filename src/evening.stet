@@ -6,7 +6,7 @@ import ./cloth { Bands }
 import ./orders { Order }
 import ./paint { ink }
 import ./sky
-import ./week { Account, Week }
+import ./week { Week }
 
 const gallery_row = 7
 const order_width = 8
@@ -35,7 +35,7 @@ pub fn draw(edit frame: Frame, day: Afternoon, seed: u32, in_week: Week?, palett
 
   for place, sale in day.sales {
     column = place * order_width + 1
-    is_exact = sale.dyed == sale.order.design.bands()
+    is_exact = sale.is_exact()
     draw_order(edit frame, column, sale.order, palette)
     draw_sample(edit frame, column + sample_width, sale.dyed, palette)
     paid = if is_exact { "{sale.payment()} ✓" } else { "{sale.payment()}" }
@@ -54,7 +54,7 @@ pub fn draw(edit frame: Frame, day: Afternoon, seed: u32, in_week: Week?, palett
   worth = day.sales.sum(sale => sale.order.price()) + day.pile.sum(order => order.price())
   var money = "You earned {day.earned()} of {worth} cowries."
   if in_week is some(this_week) {
-    money.add(" You spent {Account.of(day).spending}, and your purse is {this_week.purse(day)}.")
+    money.add(" You spent {day.spent()}, and your purse is {this_week.purse(day)}.")
   }
 
   paint.centered(edit frame, 19, money, ink(paint.gold, bold: true))

@@ -1,4 +1,4 @@
-// The afternoon's pile of orders, and what a customer pays.
+// The piles of orders, for a single afternoon and for each day of a week, and what a customer pays.
 import random
 import ./cloth { Bands }
 import ./folding { strip_count }

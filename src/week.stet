@@ -10,7 +10,7 @@ pub const purse_for_pit = 3000
 pub data Account { takings: Size, spending: Size, exact_cloths: Size }
 
 pub fn Account.of(day: Afternoon) -> Account {
-  exact_cloths = day.sales.count(sale => sale.dyed == sale.order.design.bands())
+  exact_cloths = day.sales.count(sale => sale.is_exact())
   Account { takings: day.earned(), spending: day.spent(), exact_cloths }
 }
 

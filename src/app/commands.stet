@@ -166,11 +166,7 @@ fn App.offer_sale(edit self) {
   proved require @mode is :working
 
   sale = @day.offer(@side)
-  if sale.dyed == sale.order.design.bands() {
-    @hand_over(@side)
-  } else {
-    @mode = :offering_sale(sale)
-  }
+  if sale.is_exact() { @hand_over(@side) } else { @mode = :offering_sale(sale) }
 }
 
 fn App.answer_sale_offer(edit self, command: Command) {
