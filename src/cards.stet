@@ -41,7 +41,7 @@ pub fn draw(edit frame: Frame, side: Side, rope: Job?, is_held: Bool, palette: C
   for index, piece in job.cloth.strips {
     row = surface_row + 2 + index
     wanted = order.design.bands()[index]
-    tint = paint.strip_tint(piece, palette, unshadowed => unshadowed)
+    tint = paint.strip_tint(piece, palette)
     (words, color) = status(piece, wanted)
     frame.put(column + 1, row, paint.strip_letter(index), small_print)
     paint.swatch(edit frame, column + 3, row, 4, paint.shade_tint(wanted, palette), "{wanted}")

@@ -78,34 +78,53 @@ spec fn Tint.is_plain_green(self) -> Bool {
   @color is :rgb(red, green, blue) and green >= red + 40 and green >= blue + 40
 }
 
-// A strip turns green as it soaks, and then little by little to its new blue. `shadow` darkens it
-// for where it hangs. With 16 or 256 colors nothing is blended or darkened, since that would come
-// out gray, or pass for another shade.
-pub fn strip_tint(piece: Strip, palette: ColorSupport, shadow: fn(Rgb) -> Rgb) -> Tint {
+// With 16 or 256 colors nothing is blended, since that would come out gray, or pass for another
+// shade.
+pub fn strip_tint(piece: Strip, palette: ColorSupport) -> Tint {
   // With 256 colors it's green exactly while it holds green, and otherwise its own shade's color.
   claim if palette is :ansi256 {
     result.is_plain_green() == (piece.green > 0)
       and if piece.green == 0 { result == shade_tint(piece.shade, palette) }
   }
 
-  if palette is :ansi16 {
-    if piece.green == 0 { return basic_tint(piece.shade) }
-    return Tint { color: if piece.green == 2 { :green } else { bright_green }, is_pale: true }
+  match palette {
+    :ansi16 => strip_in_16_colors(piece)
+    :ansi256 => solid(strip_in_256_colors(piece))
+    :true_color | :no_color | :plain => solid(strip_in_true_color(piece))
   }
+}
 
-  dry = shade_color(piece.shade, palette)
-  if palette is :ansi256 {
-    if piece.green == 0 { return solid(dry) }
-    return solid(if piece.green == 2 { steeped_green_256 } else { fresh_green_256 })
-  }
+fn strip_in_16_colors(piece: Strip) -> Tint {
+  if piece.green == 0 { return basic_tint(piece.shade) }
+  Tint { color: if piece.green == 2 { :green } else { bright_green }, is_pale: true }
+}
 
+fn strip_in_256_colors(piece: Strip) -> Rgb {
+  if piece.green == 0 { return shade_color(piece.shade, :ansi256) }
+  if piece.green == 2 { steeped_green_256 } else { fresh_green_256 }
+}
+
+// It turns green as it soaks, and then little by little to its new blue.
+fn strip_in_true_color(piece: Strip) -> Rgb {
+  dry = shade_color(piece.shade, :true_color)
   green = if piece.green == 2 { steeped_green } else { fresh_green }
   wet = mix(green, dry, piece.shade, 10)
   if piece.green == 0 {
-    return solid(shadow(mix(dry, wet, min(piece.soaked, soak_ticks), soak_ticks)))
+    return mix(dry, wet, min(piece.soaked, soak_ticks), soak_ticks)
   }
 
-  solid(shadow(mix(wet, shade_color(piece.shade_when_aired(), palette), piece.aired, air_ticks)))
+  mix(wet, shade_color(piece.shade_when_aired(), :true_color), piece.aired, air_ticks)
+}
+
+// Mixes in the shadow's color as one part in `parts`, unless the palette is too small to blend.
+pub fn Tint.shadowed(self, shadow: Rgb, parts: Int, palette: ColorSupport) -> Tint {
+  require parts > 0
+
+  claim if palette is :ansi256 { result == self }
+
+  if palette is :ansi16 | :ansi256 { return self }
+  :rgb(red, green, blue) = @color else panic("only 16 colors are chosen by name")
+  solid(mix((red, green, blue), shadow, 1, parts))
 }
 
 fn color(rgb: Rgb) -> Color { :rgb(rgb.0, rgb.1, rgb.2) }

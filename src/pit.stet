@@ -4,7 +4,7 @@ import extra/tui { Frame }
 import ./afternoon { Afternoon, Side, pit_room }
 import ./cloth { Cloth }
 import ./folding { Folding, strip_count }
-import ./paint { Rgb, ink, mix }
+import ./paint { Rgb, ink }
 
 const beam_row = 1
 
@@ -92,10 +92,9 @@ fn draw_cloth(edit frame: Frame, side: Side, piece: Cloth, palette: ColorSupport
     start = layer * cloth_width / layer_count
     end = (layer + 1) * cloth_width / layer_count
 
-    tint = paint.strip_tint(strip, palette, color => {
-      layered = if layer % 2 == 1 { mix(color, paint.night, 1, 12) } else { color }
-      if piece.is_in_dye(index) { mix(layered, dye, 1, 3) } else { layered }
-    })
+    var tint = paint.strip_tint(strip, palette)
+    if layer % 2 == 1 { tint = tint.shadowed(paint.night, 12, palette) }
+    if piece.is_in_dye(index) { tint = tint.shadowed(dye, 3, palette) }
 
     row = level_row(piece, piece.folding.levels[index])
     label = paint.strip_letter(index)
