@@ -1,17 +1,95 @@
 # Bands of Indigo
 
-A terminal game set at the dye pits of Kano. You have ten orders, two ropes and five minutes until
-sunset. Dip, air, fold and reverse each cloth until its eight strips match the bands of blue that
-its customer wants.
+Bands of Indigo is a terminal game about dyeing cloth at the pits of Kano, in Nigeria. You're an
+apprentice with ten orders, two ropes and five minutes until sunset. Each customer wants a cloth
+whose eight strips have certain shades of blue, and pays you in cowries for how near you come. The
+puzzle is to fold and dip the cloth so that the dye reaches just the right strips.
+
+## Your first order
+In a terminal of at least 80 columns by 24 rows, build the game and start pile 7:
 
     stet build
-    tmp/main                   # a new pile of orders
-    tmp/main --seed 7          # the same pile each time
-    tmp/main --week my.week    # five afternoons, kept in that file
+    tmp/main --seed 7
 
-It needs a terminal of 80 by 24, and looks best in true color. Every shade also has a number, so it
-can be played with no color at all. In a smaller terminal the afternoon waits, and `q` works as
-usual.
+1. Press Enter to leave the instructions. You're holding the left rope. Its card shows that Jummai
+   wants "First rain", whose shades from top to bottom are `0 0 0 1 1 1 2 2`.
+2. Press `5` to lower five strips into the dye. After 3 seconds the card says "lift", so press Space.
+3. Wait 5 seconds while the green turns blue. The cloth is now `0 0 0 1 1 1 1 1`.
+4. Press `2`, press Space when the card says "lift", and wait 5 seconds again. Every strip on the
+   card now has a ✓.
+5. Press Enter to hand the cloth over. It's let down beside the order, and the screen says:
+
+       "Madalla! Just what I asked for."  Jummai pays 20 of 20 cowries.
+
+Press Enter to go on to the next order, or `q` twice to quit.
+
+## Playing an afternoon
+`tmp/main` deals a new pile of orders, and `--seed N` deals the same pile each time.
+
+A strip turns green after 3 seconds in the dye, and one shade bluer after 5 seconds in the air. Dip
+it again to go darker. Shades run from 0, which is white, to 5, and a strip never gets lighter. If
+you leave it in for 15 seconds it takes up two shades and no more, which is slower than two dips.
+The pit has room for eight strips at once, so soak one cloth while the other airs.
+
+| Key | What it does |
+|-|-|
+| ← → or Tab | Choose a rope. |
+| ↑ ↓ or 1 to 8 | Set how deep its cloth hangs. |
+| Space | Lift it clear. |
+| f | Fold it. Choose the crease with ↑ ↓ and press f again, or type how many rows to fold up. |
+| r, u | Reverse it, or unfold it completely. |
+| z | Take back its last move. |
+| Enter | Hand it over. |
+| h | Show the master's method for this order, for free. In a week, buy advice. |
+| x | In a week, buy a fresh cloth. |
+| p, q | Pause. A second q quits. |
+
+The dye reaches the lowest strips first, so reverse a cloth to dye its top, and fold it to dye its
+middle. For example, `f` `f` folds a white cloth in half, and a dip at `2` then makes it
+`0 0 1 1 1 1 0 0`.
+
+If your hand slips, `z` hangs the held cloth as it was before its last move. It's free, goes back
+only one move, and takes no dye out. To go back into the dye, the cloth needs room as usual.
+
+An exact cloth earns its full price. One that's 1, 2 or 3 shades off in all earns 60%, 40% or 20%,
+and anything worse earns nothing. The game asks before it sells a cloth that isn't exact, and `y`
+agrees, which is also how you give up an order. A cloth that's still green has to air first.
+
+The afternoon ends when the pile is done or the sun sets. At sunset, the cloths on the ropes go to
+their customers as they are. Every pile is worth 400 cowries, and in the evening `n` deals the next.
+
+## Playing a week
+A week is five afternoons, which are kept in a file so that you can stop and come back:
+
+    tmp/main --week my.week
+
+If the file doesn't exist, a week begins, from `--seed N` or a random number. Day 1 is pile N, and
+`n` begins each next day. Later days have new patterns, from 2 dips up to 6, at 20 cowries a dip. By
+then you'll need both ropes to beat the sun.
+
+Your purse starts at 20, gains every payment and carries over. After day 5, `n` shows the week's
+ledger. You need 1800 there to become a journeyman, or 3000 for a pit of your own, and the orders
+are worth 3600 in all. There are two things to buy:
+
+- `h` buys advice on the held order, once, for a fifth of its price. It follows the cloth as it
+  stands, with the fewest dips left and the next one. It assumes that you air each dip before the
+  next. If the cloth needs no more dips, or no such dips can make it exact, `h` says so for nothing.
+  Two soakings with one airing may still save it.
+- `x` and then `y` throws the held cloth away, and hangs a fresh one for 10.
+
+### Saving
+The week is saved at each sale, purchase, pause, new day and exit. A file that's damaged, holds
+another `--seed` or is open in another game is refused and left alone. If a save fails, play goes on,
+and the screen says so until one succeeds.
+
+A save replaces only a file that holds just what this game read or saved last. Anything else, even
+an older copy of the week, is left alone. The save then fails, and quitting gives status 1. Move that
+file away, and the next save puts your week back. The game looks at the file just before it replaces
+it, so a change in the instant between the two can't be noticed, and is lost.
+
+## Terminals and slow links
+The game looks best in true color. Every shade also has a number, so it can be played with no color
+at all. In a terminal that's smaller than 80 by 24, the afternoon waits, and `q` works as usual.
 
 If the terminal stops taking output, as over a bad ssh link, the afternoon waits until it recovers.
 Keys that you pressed meanwhile, even Ctrl-C, are then obeyed in order. The lost time is never made
@@ -23,60 +101,10 @@ play in 256 colors:
 
     COLORTERM= TERM=xterm-256color tmp/main
 
-## How to play
-A strip turns green after 3 seconds in the dye, and one shade bluer after 5 seconds in the air. Dip
-it again to go darker. Left in for 15 seconds it takes up two shades, which is slower than two dips.
-The pit has room for eight strips at once, so soak one cloth while the other airs.
-
-| Key | What it does |
-|-|-|
-| ← → or Tab | Choose a rope |
-| ↑ ↓ or 1 to 8 | Set how deep its cloth hangs |
-| Space | Lift it clear |
-| f | Fold it. Choose the crease with ↑ ↓ and press f again, or type how many rows to fold up |
-| r, u | Reverse it, or unfold it completely |
-| z | Take back its last move |
-| Enter | Hand it over |
-| h | Show the master's method for this order. In a week, buy advice |
-| x | In a week, buy a fresh cloth |
-| p, q | Pause. A second q quits |
-
-For example, "River" is `0 0 2 2 2 2 0 0`. Press `f` `f` to fold the cloth in half, so that its
-middle hangs lowest. Press `2`, and Space when the card says "lift". Once it's blue, dip it the same
-way again, let it air, and press Enter.
-
-If your hand slips, `z` hangs the held cloth as it was before its last move. It's free, goes back
-only one move, and takes no dye out. To go back into the dye, the cloth needs room as usual.
-
-An exact cloth earns its full price. One that's 1, 2 or 3 shades off in all earns 60%, 40% or 20%,
-and anything worse earns nothing. Every pile is worth 400 cowries.
-
-## A week
-`--week FILE` plays five afternoons. If the file doesn't exist, a week begins, from `--seed N` or a
-random number. Day 1 is pile N. Later days have new patterns, from 2 dips up to 6, at 20 cowries a
-dip. By then you'll need both ropes to beat the sun.
-
-Your purse starts at 20, gains every payment and carries over. End the week with 1800 to become a
-journeyman, or 3000 for a pit of your own. The orders are worth 3600 in all.
-
-- `h` buys advice on the held order, once, for a fifth of its price. It follows the cloth as it
-  stands, with the fewest dips left and the next one. It assumes that you air each dip before the
-  next. If the cloth needs no more dips, or no such dips can make it exact, `h` says so for nothing.
-  Two soakings with one airing may still save it.
-- `x` and then `y` throws the held cloth away, and hangs a fresh one for 10.
-
-The week is saved at each sale, purchase, pause, new day and exit. A file that's damaged, holds
-another `--seed` or is open in another game is refused and left alone. If a save fails, play goes on,
-and the screen says so until one succeeds.
-
-A save replaces only a file that holds just what this game read or saved last. Anything else, even
-an older copy of the week, is left alone. The save then fails, and quitting gives status 1. Move that
-file away, and the next save puts your week back. The game looks at the file just before it replaces
-it, so a change in the instant between the two can't be noticed, and is lost.
-
 ## What's proved
-These rules name each command by its key. That the key gives that command is proved for Enter, `y`,
-`h`, `x` and `q`, and only tested for `z` and the rest. Time passes in ticks of a tenth of a second.
+`stet prove` shows that the rules below hold for every game. They name each command by its key, but
+that the key gives that command is proved just for Enter, `y`, `h`, `x` and `q`. Time passes in
+ticks of a tenth of a second.
 
 **Dyeing**
 - Every cloth starts white. A strip darkens when, and only when, it finishes an airing after a
@@ -122,17 +150,16 @@ These rules name each command by its key. That the key gives that command is pro
   bought, the game gives no advice or hint on how to dye that order.
 - Only `y`, straight after `x`, buys a fresh cloth, for 10, and never in place of a white one. The
   order, its advice and the other cloth stay as they were.
-- The advised moves and dip can be made once the pit has room, and take one off the count of dips
-  left. That the count is right is only tested, as is the answer that no dips can make a cloth exact,
-  if each is aired before the next.
-- A saved week reads back with the same number, day, clock, cloths, last moves, held rope, purse,
-  advice and waiting customer. Getting it to the disk and back is only tested.
+- The advised moves and dip can be made once the pit has room, and take one off the game's own
+  count of dips left.
+- The bytes that a week is saved as read back with the same number, day, clock, cloths, last moves,
+  held rope, purse, advice and waiting customer.
 - Without a week, nothing is bought.
 
 **Time**
 - The afternoon waits on the instructions, while a customer looks at a cloth, and while the terminal
-  is too small or found to be stalled. Noticing a stall is only tested. At the pit it otherwise runs
-  for both cloths, one tick for each beat of a 100 ms timer. Commands take no time.
+  is too small or found to be stalled. At the pit it otherwise runs for both cloths, one tick for
+  each beat of a 100 ms timer. Commands take no time.
 - The game can be paused at the pit or in front of a customer, who is still there afterward.
 - The sun sets after five minutes of ticks. No cloth is moved or dyed after that, and those on the
   ropes go to their customers as they are.
@@ -145,36 +172,47 @@ These rules name each command by its key. That the key gives that command is pro
 
 **Color**
 - With 256 colors, the color that's chosen for a strip is green exactly while it holds green, and
-  is otherwise its own shade's. That the shades are blue, and reach the screen so, is only tested.
+  is otherwise its own shade's.
 
 No command or tick can crash the game, though that isn't proved of the drawing or saving after it.
 The proofs take the keys, the timer and the terminal's size as the terminal library reports them.
 Apart from that choice of color, they say nothing about what's drawn.
 
 ## What's only tested
+`stet test --scripts` tries these on examples and on generated play, which can miss a fault.
+
+**Playing**
+- The keys other than Enter, `y`, `h`, `x` and `q`, such as `z`, give their commands.
 - Every pattern can be dyed exactly, and the slowest pile can be finished before sunset.
-- How the pile is dealt, how `n` starts another afternoon, the hints, and which crease `f` and the
-  arrows offer.
-- The fewest dips, for every pattern with no shade above 4, against a search that handles a real
-  cloth. That the advice takes the fewest moves, and that following it makes a cloth exact and
-  finishes every day before sunset.
-- That a week's later patterns are new and take the dips that they say, and the ledger's figures.
-- When a week is saved, which files are refused, and the lock. These run on a simulated machine, with
-  kills, power cuts, a failing disk and several games at once.
-- That a save leaves alone a file that something else has put in the week's place.
-- That a signal saves the week during a stall, and that the afternoon never runs two seconds past a
-  key. These run on a simulated terminal that stalls at any byte, and on a real one.
-- That a week saved before the game had `z` still opens.
-- What the master says after a perfect day, and the words that refuse a `z`.
-- The drawing, including that the screen shows both cloths as they are, the advice on the cards, and
-  what a small terminal says about `q`.
-- That the six shades look different and get darker, that soaked cloth looks green, and that the
-  lettering can be read, in true color, 256 colors and 16. The tests use xterm's usual colors, and a
-  theme may change those.
-- That with 256 colors the shades are white and plain blues, the same wherever they're shown, and
-  that a steeped strip is a darker green.
-- Taking over the terminal and putting it back, Ctrl-C, and the real clock.
+- The pile is dealt as it should be, `n` starts another afternoon, the hints work, and `f` and the
+  arrows offer the right crease.
+- The advice's count of dips is the fewest, and it's right when it says that no dips can make a
+  cloth exact if each is aired before the next. Both are compared with a search that handles a real
+  cloth, for every pattern with no shade above 4.
+- The advice takes the fewest moves, and following it makes a cloth exact and finishes every day
+  before sunset.
+- A week's later patterns are new and take the dips that they say, and the ledger's figures add up.
+
+**Saving and the terminal**
+- A week gets to the disk and back, it's saved when it should be, the right files are refused, and
+  the lock keeps other games out. These tests run on a simulated machine, with kills, power cuts, a
+  failing disk and several games at once.
+- A save leaves alone a file that something else has put in the week's place.
+- A week that was saved before the game had `z` still opens.
+- A stall is noticed, a signal saves the week during one, and the afternoon never runs two seconds
+  past a key. These tests run on a simulated terminal that stalls at any byte, and on a real one.
+- The game takes over the terminal and puts it back, obeys Ctrl-C, and runs by the real clock.
+
+**What's on the screen**
+- The screen shows both cloths as they are, the cards say what each strip needs, and a small
+  terminal says how to quit.
+- The customers and the master say the right words, and so does the refusal of a `z`.
+- The six shades look different and get darker, soaked cloth looks green, and the lettering can be
+  read, in true color, 256 colors and 16. The tests use xterm's usual colors, and a theme may change
+  those.
+- With 256 colors, the shades reach the screen as white and plain blues, the same wherever they're
+  shown, and a steeped strip is a darker green.
 
 ## What's checked as it runs
-Some arithmetic and indexes in the drawing aren't proved safe, and are checked as the game runs.
-So is that the advice finds a next dip whenever some are left.
+Some arithmetic and indexes in the drawing aren't proved safe, so they're checked as the game runs.
+The game also checks that the advice finds a next dip whenever some are left.
