@@ -62,7 +62,7 @@ These are the ones that neither SPEC.md nor README.md gives.
 
 ### Questions, refusals and purchases
 - Any command but `y` withdraws a question, even if it's then refused, and does what it usually does.
-  Enter or `x` just asks its own question again. Without `--week`, `x` is no command at all.
+  So a second Enter only asks about the sale again. Without `--week`, `x` is no command at all.
 - The reason for a refusal stays until the next command, or until it's no longer so. So does what `h`
   says for nothing, which it says even if the purse is empty.
 - Advice counts green as aired, and an unfinished soaking as nothing. Of all the dips that begin a
